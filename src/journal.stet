@@ -1,0 +1,33 @@
+// The journal has the new contents of every page that a change writes. It's saved atomically before
+// any of them is written in place, and removed once they're all on the disk. So a change is
+// committed as soon as its journal exists.
+import bytes { Bytes }
+import io
+import ./damage { Damaged }
+
+pub const page_size = 4096
+
+// How many of a page's bytes are left beside its checksum.
+pub const page_capacity = page_size - damage.checksum_size
+
+pub type Page = [u8; page_capacity]
+
+pub data Journal {
+  old_page_count: Size,  // The pages from here on are new, so `pages` has all of them.
+  pages: Map<Size, Page>,
+}
+
+Journal is Bytes { is_saved = true }
+
+pub fn save(folder: Path, journal: Journal) {
+  io.save("{folder}/journal", damage.with_checksum(bytes.encode(journal)))
+}
+
+// Returns the journal that an interrupted change left behind, if there is one.
+pub fn load(folder: Path) -> Journal? {
+  saved = io.read("{folder}/journal") catch io.Error { reason: :missing, .. } { return none }
+  contents = damage.verified(saved) else fail Damaged { what: "the journal has a wrong checksum" }
+  bytes.try_decode<Journal>(contents) else fail Damaged { what: "the journal can't be decoded" }
+}
+
+pub fn remove(folder: Path) { io.remove("{folder}/journal") }

@@ -1,0 +1,71 @@
+import system { FakeDisk }
+
+with Fs, Disk, FileInfo, FileControl = FakeDisk.new()
+
+// Adds two pages, and fills every page with the mark.
+fn grow_and_mark(mark: u8) {
+  var pager = open("db", :create)
+  _ = pager.allocate(2)
+  for number in 0..pager.page_count { pager.change_page(number, (edit page) => page.fill(mark)) }
+  pager.commit()
+}
+
+fn marks() -> List<u8> {
+  var pager = open("db", :read), found = List<u8>()
+  for number in 0..pager.page_count { found.push(pager.read_page(number, page => page[0])) }
+  found
+}
+
+test "committed pages are read back, and no journal is left" {
+  grow_and_mark(1)
+  grow_and_mark(2)
+  expect marks() == [2, 2, 2, 2]
+  expect not Fs.files.has("db/journal")
+}
+
+test "changes that aren't committed are abandoned" {
+  grow_and_mark(1)
+  var pager = open("db", :write)
+  pager.change_page(0, (edit page) => page.fill(2))
+  _ = pager.allocate(1)
+  _ = take pager
+  expect marks() == [1, 1]
+}
+
+test "a power cut keeps all of a commit or none, and a writer finishes what a reader sees" {
+  grow_and_mark(1)
+  steps = each(0..=30)
+  Disk.garbles_torn_writes = true
+  Disk.power_loss_after = steps
+  var is_confirmed = true
+  grow_and_mark(2) catch _ { is_confirmed = false }
+  if steps == 30 { expect is_confirmed }  // So no step was left out.
+  Disk.restart(each(0..6))
+  Disk.power_loss_after = -1
+
+  seen = marks()
+  expect seen == [2, 2, 2, 2] or (seen == [1, 1] and not is_confirmed)
+  open("db", :write).commit()
+  expect marks() == seen and not Fs.files.has("db/journal")
+}
+
+test "a damaged page is reported" {
+  grow_and_mark(1)
+  offset = each(0, page_size - 1)
+  Fs.files["db/pages"][page_size + offset] ^= 1
+  expect marks() fails Damaged { what: "page 1 has a wrong checksum" }
+}
+
+test "a file that's cut short is reported" {
+  grow_and_mark(1)
+  Fs.files["db/pages"].truncate(page_size + 1)
+  expect marks() fails Damaged { what: "the last page is cut short" }
+}
+
+test "a damaged journal is reported, and not taken for a change that never happened" {
+  grow_and_mark(1)
+  journal.save("db", Journal { old_page_count: 2, pages: Map.of_pairs([(1, [7; page_capacity])]) })
+  expect marks() == [1, 7]
+  Fs.files["db/journal"][100] ^= 1
+  expect marks() fails Damaged { what: "the journal has a wrong checksum" }
+}
