@@ -1,0 +1,123 @@
+// Divides the pages among a few areas, each of which is an array of bytes that can grow.
+//
+// An area's pages come in extents of 1, 2, 4, 8… consecutive pages. So page 0 has room to list them
+// all, and any byte can be found without reading another page.
+import bytes { Bytes }
+import ./damage { Damaged }
+import ./journal { page_capacity }
+import ./pager { Access, Pager }
+
+// Page 0 begins with this, and the Layout follows. Change its number if a record's fields change.
+const signature = "stored order of events 1\n"
+
+// This divides `page_capacity`, so no word is split between two pages.
+pub const word_size = 8
+
+pub type Area = movements | links | order | names | name_index
+
+// The folder has no store, or has one in a format that this program doesn't know.
+pub data NotAStore {}
+
+// `extents` has the number of each extent's first page.
+data Allocation { size: Size = 0, extents: List<Size> = [] }
+data Layout { areas: List<Allocation> } where areas.size == Area.all.size
+
+Layout is Bytes { is_saved = true }
+
+pub type Areas { pages: Pager, layout: Layout, has_new_layout: Bool }
+
+pub fn open(folder: Path, access: Access) -> Areas {
+  var pages = pager.open(folder, access)
+  if pages.page_count > 0 {
+    layout = pages.read_page(0, page => decode_layout(page)) else fail NotAStore {}
+    return Areas { pages, layout, has_new_layout: false }
+  }
+
+  if access is not :create { fail NotAStore {} }
+  _ = pages.allocate(1)
+  Areas { pages, layout: Layout { areas: Area.all.map(_ => Allocation {}) }, has_new_layout: true }
+}
+
+fn decode_layout(page: [u8]) -> Layout? {
+  if not page.starts_with(signature) { return none }
+  var at = signature.size
+  bytes.try_decode_at<Layout>(page, edit at)
+}
+
+pub fn Areas.commit(take self) {
+  if @has_new_layout {
+    header = concat([signature, bytes.encode(@layout)])
+    @pages.change_page(0, (edit page) => page[..header.size].copy_from(header))
+  }
+
+  @pages.commit()
+}
+
+pub fn Areas.word_count(self, area: Area) -> Size { @layout.areas[Int(area)].size / word_size }
+
+pub fn Areas.word(edit self, area: Area, index: Size) -> Size {
+  (number, at) = @locate(area, index * word_size)
+  word = @pages.read_page(number, page => page.load_le64(at))
+  Size.of(word) else fail Damaged { what: "page {number} has a number that's too large" }
+}
+
+pub fn Areas.set_word(edit self, area: Area, index: Size, word: Size) {
+  (number, at) = @locate(area, index * word_size)
+  @pages.change_page(number, (edit page) => page.store_le64(at, u64(word)))
+}
+
+pub fn Areas.append_words(edit self, area: Area, words: [Size]) {
+  first = @grow(area, words.size * word_size) / word_size
+  for index, word in words { @set_word(area, first + index, word) }
+}
+
+pub fn Areas.bytes_at(edit self, area: Area, start: Size, size: Size) -> List<u8> {
+  var found = List<u8>()
+  while found.size < size {
+    (number, at) = @locate(area, start + found.size)
+    @pages.read_page(number, page => found.extend(page[at..].first_items(size - found.size)))
+  }
+
+  found
+}
+
+// Returns where the bytes start.
+pub fn Areas.append_bytes(edit self, area: Area, added: [u8]) -> Size {
+  start = @grow(area, added.size)
+  var done = 0
+  while done < added.size {
+    (number, at) = @locate(area, start + done)
+    piece = added[done..].first_items(page_capacity - at)
+    @pages.change_page(number, (edit page) => page[at..at + piece.size].copy_from(piece))
+    done += piece.size
+  }
+
+  start
+}
+
+// Adds zeros at the end, and returns where they start.
+pub fn Areas.grow(edit self, area: Area, byte_count: Size) -> Size {
+  @has_new_layout = true
+  edit allocation = @layout.areas[Int(area)]
+  start = allocation.size
+  allocation.size += byte_count
+  while pages_in_extents(allocation.extents.size) < allocation.size.ceil_div(page_capacity) {
+    allocation.extents.push(@pages.allocate(1 << allocation.extents.size))
+  }
+
+  start
+}
+
+// Returns the number of the page that has this byte, and the byte's offset there.
+fn Areas.locate(self, area: Area, offset: Int) -> (Size, Size) {
+  allocation = @layout.areas[Int(area)]
+  if offset >= allocation.size {
+    fail Damaged { what: "a record points past the end of the {area.name} area" }
+  }
+
+  page = offset / page_capacity
+  extent = Int(u64(page + 1).bit_width()) - 1
+  (allocation.extents[extent] + page - pages_in_extents(extent), offset % page_capacity)
+}
+
+fn pages_in_extents(extent_count: Int) -> Int { (1 << extent_count) - 1 }

@@ -1,0 +1,49 @@
+import system { FakeDisk }
+
+with Fs, Disk, FileInfo, FileControl = FakeDisk.new()
+
+type PieceSize = Int where 0 <= it <= 3 * page_capacity
+type Pieces = List<(Area, PieceSize)> where it.size <= 8
+
+test "areas that grow by turns keep their own bytes" (pieces: Pieces) {
+  var areas = open("db", :create), model = Map<Area, List<u8>>()
+  for turn, (area, size) in pieces {
+    piece = List.filled_by(size, index => u8((turn + index) % 251))
+    edit expected = model.get_or_insert(area, [])
+    expect areas.append_bytes(area, piece) == expected.size
+    expected.extend(piece)
+  }
+
+  areas.commit()
+  var reopened = open("db", :read)
+  for area, expected in model { expect reopened.bytes_at(area, 0, expected.size) == expected }
+}
+
+test "words are found in every extent, and not past the end" {
+  var areas = open("db", :create)
+  for index in 0..4000 {
+    areas.append_words(:order, [index])
+    areas.append_words(:links, [0, 0])
+    areas.set_word(:links, index, index + 1)
+  }
+
+  areas.commit()
+  var reopened = open("db", :read)
+  expect reopened.word_count(:order) == 4000
+  for index in 0..4000 {
+    expect reopened.word(:order, index) == index
+    expect reopened.word(:links, index) == index + 1
+  }
+
+  expect reopened.word(:order, 4000) fails Damaged { .. }
+}
+
+test "a file with no signature isn't a store" {
+  _ = pager.open("db", :create)
+  expect open("db", :read) fails NotAStore {}
+
+  var pages = pager.open("db", :write)
+  _ = pages.allocate(1)
+  pages.commit()
+  expect open("db", :create) fails NotAStore {}
+}
