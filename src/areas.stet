@@ -11,9 +11,9 @@ import ./pager { Access, Pager }
 const signature = "stored order of events 1\n"
 
 // This divides `page_capacity`, so no word is split between two pages.
-pub const word_size = 8
+const word_size = 8
 
-pub type Area = movements | links | order | names | name_index
+pub type Area = movements | links | order | names | name_ends | name_index
 
 // The folder has no store, or has one in a format that this program doesn't know.
 pub data NotAStore {}
@@ -96,7 +96,7 @@ pub fn Areas.append_bytes(edit self, area: Area, added: [u8]) -> Size {
 }
 
 // Adds zeros at the end, and returns where they start.
-pub fn Areas.grow(edit self, area: Area, byte_count: Size) -> Size {
+fn Areas.grow(edit self, area: Area, byte_count: Size) -> Size {
   @has_new_layout = true
   edit allocation = @layout.areas[Int(area)]
   start = allocation.size

@@ -1,0 +1,37 @@
+import system { FakeDisk }
+
+with Fs, Disk, FileInfo, FileControl = FakeDisk.new()
+
+test is_name {
+  "IC 701 ab Zürich" => true
+  "a-"               => true
+  ""                 => false
+  " a"               => false
+  "a "               => false
+  "a->b"             => false
+  "a\nb"             => false
+  "a\tb"             => false
+}
+
+test "every name is found again after the index has grown several times" {
+  var written = areas.open("db", :create)
+  for index in 0..600 {
+    expect find(edit written, "train {index}") is none
+    expect add(edit written, "train {index}") == Id(index)
+  }
+
+  written.commit()
+  var reopened = areas.open("db", :read)
+  for index in 0..600 {
+    expect find(edit reopened, "train {index}") == Id(index)
+    expect name_of(edit reopened, Id(index)) == "train {index}"
+  }
+}
+
+test "a name may be longer than a page" {
+  var written = areas.open("db", :create)
+  long = "ü".repeat(5000)
+  _ = add(edit written, "a")
+  id = add(edit written, long)
+  expect find(edit written, long) == id and name_of(edit written, id) == long
+}
