@@ -1,6 +1,7 @@
 // What each command does within its transaction, and how it words its reply.
+import ./graph { Position }
 import ./names { Name }
-import ./records { Position, Records }
+import ./records { Records }
 
 // `is_no` says that a constraint was refused, or that a question's answer is no.
 pub data Reply { text: Text = "", is_no: Bool = false }

@@ -3,11 +3,9 @@
 //   movements  for each id: its position
 //   order      for each position: the id of the movement that's there
 import ./areas { Areas }
+import ./graph { Position }
 import ./names { Id, Name }
 import ./pager { Access }
-
-// Positions run from 1 to the number of movements, with no gaps.
-pub type Position = Size
 
 pub data UnknownMovement { name: Text }
 
