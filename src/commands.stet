@@ -1,4 +1,5 @@
 // What each command does within its transaction, and how it words its reply.
+import ./constraints { Chain, Constraint }
 import ./graph { Position }
 import ./names { Name }
 import ./records { Records }
@@ -17,19 +18,50 @@ pub fn add(edit records: Records, added: [Name]) -> Reply {
 }
 
 pub fn position(edit records: Records, name: Name) -> Reply {
-  id = records.movement_named(name)
-  Reply { text: row(records.position_of(id), name) }
+  Reply { text: row(records.position_named(name), name) }
 }
 
 pub fn scan(edit records: Records, from: Int, to: Int?) -> Reply {
   count = records.movement_count()
   var text = ""
-  for at in from..=min(to else count, count) {
-    id = records.movement_at(at)
-    text.add(row(at, records.name_of(id)))
-  }
+  for at in from..=min(to else count, count) { text.add(row(at, records.name_at(at))) }
 
   Reply { text }
+}
+
+pub fn link(edit records: Records, constraint: Constraint) -> Reply {
+  match constraints.add(edit records, constraint) {
+    :already_there => Reply { text: "already there: {constraint}\n" }
+    :refused(chain) => Reply { text: refusal(constraint, chain), is_no: true }
+    :added(moves) => {
+      var text = "added: {constraint}\n"
+      for from, to in moves {
+        if from != to {
+          text.add("moved from {from} to {to}: {records.name_at(to)}\n")
+        }
+      }
+
+      Reply { text }
+    }
+  }
+}
+
+pub fn forces(edit records: Records, constraint: Constraint) -> Reply {
+  match constraints.forcing_chain(edit records, constraint) {
+    some(chain) => Reply { text: "yes: {chain}\n" }
+    none => Reply { text: "no\n", is_no: true }
+  }
+}
+
+pub fn why(edit records: Records, constraint: Constraint) -> Reply {
+  match constraints.closed_loop(edit records, constraint) {
+    some(chain) => Reply { text: refusal(constraint, chain), is_no: true }
+    none => Reply { text: "allowed: {constraint} closes no loop\n" }
+  }
+}
+
+fn refusal(constraint: Constraint, chain: Chain) -> Text {
+  "refused: {constraint} would close the loop {chain}\n"
 }
 
 fn row(at: Position, name: Str) -> Text { "{at} {name}\n" }

@@ -7,19 +7,23 @@ import io
 import system
 import ./areas { NotAStore }
 import ./commands { Reply }
+import ./constraints { Constraint }
 import ./damage { Damaged }
 import ./names { Name }
 import ./pager { Access }
-import ./records { Records, UnknownMovement }
+import ./records { UnknownMovement }
 
 // Keeps train movements in an order that respects every constraint. STORE is a folder.
 data Options { store: cli.File, command: Command }
 
 type Command =
-  | init                  // create an empty store
-  | add(names: Names)     // add movements at the end of the order
-  | scan(Stretch)         // list the movements in order
-  | position(name: Name)  // show where a movement is
+  | init                               // create an empty store
+  | add(names: Names)                  // add movements at the end of the order
+  | link(first: Name, second: Name)    // require FIRST to come before SECOND
+  | scan(Stretch)                      // list the movements in order
+  | position(name: Name)               // show where a movement is
+  | forces(first: Name, second: Name)  // say whether FIRST has to come before SECOND
+  | why(first: Name, second: Name)     // show the loop for which that link is refused
 
 type Names = List<Name> where it.size > 0
 type Bound = Int where it >= 1
@@ -35,24 +39,32 @@ const exit_no: u8 = 1
 const exit_bad_request: u8 = 2
 const exit_storage_failed: u8 = 3
 
-fn transact<E>(folder: Path, access: Access, work: fn(edit Records) -> Reply fails E) -> Reply {
-  var opened = records.open(folder, access) catch io.Error { reason: :missing, .. } {
-    fail NotAStore {}
+fn access_for(command: Command) -> Access {
+  match command {
+    :init => :create
+    :add(_) | :link(_, _) => :write
+    :scan(_) | :position(_) | :forces(_, _) | :why(_, _) => :read
   }
-
-  reply = work(edit opened)
-  if access is not :read { opened.commit() }
-  reply
 }
 
 fn run(folder: Path, command: Command) -> Reply {
-  match command {
-    :init => transact(folder, :create, (edit _) => Reply {})
-    :add(added) => transact(folder, :write, (edit store) => commands.add(edit store, added))
-    :scan(stretch) =>
-      transact(folder, :read, (edit store) => commands.scan(edit store, stretch.from, stretch.to))
-    :position(name) => transact(folder, :read, (edit store) => commands.position(edit store, name))
+  access = access_for(command)
+  var store = records.open(folder, access) catch io.Error { reason: :missing, .. } {
+    fail NotAStore {}
   }
+
+  reply = match command {
+    :init => Reply {}
+    :add(added) => commands.add(edit store, added)
+    :link(first, second) => commands.link(edit store, Constraint { first, second })
+    :scan(stretch) => commands.scan(edit store, stretch.from, stretch.to)
+    :position(name) => commands.position(edit store, name)
+    :forces(first, second) => commands.forces(edit store, Constraint { first, second })
+    :why(first, second) => commands.why(edit store, Constraint { first, second })
+  }
+
+  if access is not :read { store.commit() }
+  reply
 }
 
 // Prints the message on standard error, with any control characters escaped, and returns the code.

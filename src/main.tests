@@ -1,5 +1,7 @@
 // These tests run the real main on a simulated machine.
-import server/scenarios { CommandResult, check_concurrent, run_command, start_command }
+import server/scenarios {
+  CommandResult, check_concurrent, read_file_bytes, run_command, start_command,
+}
 
 // Runs a test's commands on a machine whose store, db, has the movements a to e in that order.
 fn with_store(scene: fn()) {
@@ -34,9 +36,46 @@ test "scan lists a stretch" with scenarios {
   })
 }
 
+test "a backward constraint moves only what it has to" with scenarios {
+  with_store(() => {
+    expect run_command("db link a e") == printed("added: a -> e\n")
+    expect run_command("db link d b")
+      == printed("added: d -> b\nmoved from 4 to 2: d\nmoved from 2 to 4: b\n")
+    expect run_command("db link d b") == printed("already there: d -> b\n")
+    expect run_command("db scan") == printed("1 a\n2 d\n3 c\n4 b\n5 e\n")
+  })
+}
+
+test "a loop is refused and shown, and nothing is written" with scenarios {
+  with_store(() => {
+    for pair in ["a c", "c e"] { expect run_command("db link {pair}").exit_code == 0 }
+    before = read_file_bytes("db/pages")
+    for command in ["link", "why"] {
+      expect run_command("db {command} e a")
+        == printed("refused: e -> a would close the loop e -> a -> c -> e\n", 1)
+      expect run_command("db {command} b b")
+        == printed("refused: b -> b would close the loop b -> b\n", 1)
+    }
+
+    expect run_command("db why e b") == printed("allowed: e -> b closes no loop\n")
+    expect read_file_bytes("db/pages") == before
+  })
+}
+
+test "a movement forces another by constraints, and not just by coming first" with scenarios {
+  with_store(() => {
+    for pair in ["a c", "c e"] { expect run_command("db link {pair}").exit_code == 0 }
+    expect run_command("db forces a e") == printed("yes: a -> c -> e\n")
+    for pair in ["a b", "e a", "a a"] {
+      expect run_command("db forces {pair}") == printed("no\n", 1)
+    }
+  })
+}
+
 test "a wrong request exits with 2" with scenarios {
   with_store(() => {
     expect run_command("db position x") == failed(2, "there's no movement named \"x\"")
+    expect run_command("db link a x") == failed(2, "there's no movement named \"x\"")
     expect run_command("other scan") == failed(2, "other isn't a store")
     expect run_command("other add a") == failed(2, "other isn't a store")
     expect run_command("db add 'x->y'").exit_code == 2
@@ -57,6 +96,8 @@ table Concurrent | arguments: Str {
   init           | "db init"
   add_x          | "db add x"
   add_y          | "db add y"
+  link           | "db link d b"
+  opposite_link  | "db link b d"
   scan           | "db scan"
 }
 

@@ -1,11 +1,26 @@
 // The linked records, which are made of words:
 //
-//   movements  for each id: its position
 //   order      for each position: the id of the movement that's there
+//   movements  for each id: its position, and its newest link in each direction
+//   links      for each constraint, and each direction: the id of the movement that it leads to, and
+//              the next older link in that direction from the same movement
+//
+// Links are numbered from 1, and 0 ends a list. They hold ids, so renumbering never rewrites one.
 import ./areas { Areas }
-import ./graph { Position }
+import ./damage { Damaged }
+import ./graph { Direction, Position }
 import ./names { Id, Name }
 import ./pager { Access }
+import ./renumber { Moves }
+
+type LinkNumber = Size
+
+const no_link = 0
+const movement_words = 3
+const link_words = 4
+
+// A link, as seen from one of its ends.
+data Step { neighbor: Id, next: LinkNumber }
 
 pub data UnknownMovement { name: Text }
 
@@ -28,7 +43,7 @@ pub fn Records.add_movement(edit self, name: Name) -> Id {
   if names.find(edit @areas, name) is some(existing) { return existing }
   id = names.add(edit @areas, name)
   @areas.append_words(:order, [Int(id)])
-  @areas.append_words(:movements, [@movement_count()])
+  @areas.append_words(:movements, [@movement_count(), no_link, no_link])
   id
 }
 
@@ -40,6 +55,86 @@ pub fn Records.movement_at(edit self, position: Position) -> Id {
   Id(@areas.word(:order, position - 1))
 }
 
-pub fn Records.name_of(edit self, id: Id) -> Text { names.name_of(edit @areas, id) }
+pub fn Records.name_at(edit self, position: Position) -> Text {
+  id = @movement_at(position)
+  names.name_of(edit @areas, id)
+}
 
-pub fn Records.position_of(edit self, id: Id) -> Position { @areas.word(:movements, Int(id)) }
+pub fn Records.position_of(edit self, id: Id) -> Position {
+  @areas.word(:movements, position_word(id))
+}
+
+pub fn Records.position_named(edit self, name: Str) -> Position {
+  id = @movement_named(name)
+  @position_of(id)
+}
+
+pub fn Records.renumber(edit self, moves: Moves) {
+  // The movements trade places, so all of them are looked up before any is moved.
+  var placements = List<(Id, Position)>()
+  for from, to in moves {
+    if from != to { placements.push((@movement_at(from), to)) }
+  }
+
+  for (id, position) in placements {
+    @areas.set_word(:order, position - 1, Int(id))
+    @areas.set_word(:movements, position_word(id), position)
+  }
+}
+
+pub fn Records.link_count(self) -> Size { @areas.word_count(:links) / link_words }
+
+pub fn Records.add_link(edit self, first: Id, second: Id) {
+  older_forward = @newest_link(first, :forward)
+  older_backward = @newest_link(second, :backward)
+  @areas.append_words(:links, [Int(second), older_forward, Int(first), older_backward])
+  @areas.set_word(:movements, newest_link_word(first, :forward), @link_count())
+  @areas.set_word(:movements, newest_link_word(second, :backward), @link_count())
+}
+
+// The link would be in both movements' lists, so this walks them together and stops with the
+// shorter. Otherwise each link from a busy junction would cost as much as all of its others.
+pub fn Records.has_link(edit self, first: Id, second: Id) -> Bool {
+  var forward = @newest_link(first, :forward), backward = @newest_link(second, :backward)
+  while forward != no_link and backward != no_link {
+    from_first = @follow(forward, :forward)
+    from_second = @follow(backward, :backward)
+    if from_first.neighbor == second or from_second.neighbor == first { return true }
+    (forward, backward) = (from_first.next, from_second.next)
+  }
+
+  false
+}
+
+// Returns the positions of the movements that are linked to the one at this position.
+pub fn Records.neighbors(edit self, position: Position, direction: Direction) -> List<Position> {
+  id = @movement_at(position)
+  var found = List<Position>(), link = @newest_link(id, direction)
+  while link != no_link {
+    step = @follow(link, direction)
+    found.push(@position_of(step.neighbor))
+    link = step.next
+  }
+
+  found
+}
+
+fn Records.newest_link(edit self, id: Id, direction: Direction) -> LinkNumber {
+  @areas.word(:movements, newest_link_word(id, direction))
+}
+
+fn Records.follow(edit self, link: LinkNumber, direction: Direction) -> Step {
+  word = (link - 1) * link_words + 2 * Int(direction)
+  next = @areas.word(:links, word + 1)
+
+  // Each link points to an older one, so even a damaged list comes to an end.
+  if next >= link {
+    fail Damaged { what: "link {link} doesn't point to an older one" }
+  }
+
+  Step { neighbor: Id(@areas.word(:links, word)), next }
+}
+
+fn position_word(id: Id) -> Int { Int(id) * movement_words }
+
+fn newest_link_word(id: Id, direction: Direction) -> Int { position_word(id) + 1 + Int(direction) }

@@ -1,0 +1,76 @@
+// Compares the store with a plain list of the constraints that it has accepted.
+import random
+import system { FakeDisk }
+
+with Fs, Disk, FileInfo, FileControl = FakeDisk.new()
+
+// Returns how many constraints the shortest chain has.
+fn distance(accepted: [Constraint], from: Text, to: Text) -> Int? {
+  var reached = Set.of([from])
+  for steps in 0..=accepted.size {
+    if reached.has(to) { return steps }
+    next = accepted.filter(known => reached.has(known.first) and not reached.has(known.second))
+    if next.is_empty() { break }
+    for known in next { reached.add(known.second) }
+  }
+
+  none
+}
+
+fn expect_shortest_chain(accepted: [Constraint], chain: [Text], from: Text, to: Text) {
+  expect chain.first() == from and chain.last() == to
+  expect distance(accepted, from, to) == chain.size - 1
+  for at in 1..chain.size {
+    expect accepted.has(Constraint { first: chain[at - 1], second: chain[at] })
+  }
+}
+
+fn scan(edit store: Records) -> List<Text> {
+  List.filled_by(store.movement_count(), index => store.name_at(index + 1))
+}
+
+fn place(order: [Text], name: Text) -> Int { order.find(name) else panic("a movement was lost") }
+
+fn add_and_compare(edit store: Records, edit accepted: List<Constraint>, constraint: Constraint) {
+  (first, second) = (constraint.first, constraint.second)
+  match forcing_chain(edit store, constraint) {
+    some(chain) => expect_shortest_chain(accepted, chain.movements, first, second)
+    none => expect first == second or distance(accepted, first, second) is none
+  }
+
+  before = scan(edit store)
+  foreseen = closed_loop(edit store, constraint)
+  outcome = add(edit store, constraint)
+  expect (outcome is :already_there) == accepted.has(constraint)
+  expect (outcome is :refused(_)) == (distance(accepted, second, first) is not none)
+  expect (outcome is :refused(_)) == (foreseen is not none)
+  if outcome is :added(_) { accepted.push(constraint) }
+  if outcome is :refused(chain) {
+    expect foreseen == chain and chain.movements[0] == first
+    expect_shortest_chain(accepted, chain.movements[1..], second, first)
+  }
+
+  after = scan(edit store)
+  expect after.sorted() == before.sorted() and store.link_count() == accepted.size
+  expect accepted.all(known => place(after, known.first) < place(after, known.second))
+  for at, name in after {
+    may_move = outcome is :added(_) and place(before, second) <= at <= place(before, first)
+    expect may_move or before[at] == name
+    expect store.position_named(name) == at + 1
+  }
+}
+
+test "the store agrees with a plain list, as it grows and is reopened" (seed: u32) {
+  var rng = random.new(seed), accepted = List<Constraint>()
+  for _ in 0..4 {
+    var store = records.open("db", :create)
+    for _ in 0..4 { _ = store.add_movement("m{store.movement_count()}") }
+    count = store.movement_count()
+    for _ in 0..count {
+      constraint = Constraint { first: "m{rng.below(count)}", second: "m{rng.below(count)}" }
+      add_and_compare(edit store, edit accepted, constraint)
+    }
+
+    store.commit()
+  }
+}
