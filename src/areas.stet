@@ -53,9 +53,11 @@ pub fn Areas.commit(take self) {
   @pages.commit()
 }
 
+pub fn Areas.verify_pages(edit self) { @pages.verify_pages() }
+
 pub fn Areas.word_count(self, area: Area) -> Size { @layout.areas[Int(area)].size / word_size }
 
-pub fn Areas.word(edit self, area: Area, index: Size) -> Size {
+pub fn Areas.word(edit self, area: Area, index: Int) -> Size {
   (number, at) = @locate(area, index * word_size)
   word = @pages.read_page(number, page => page.load_le64(at))
   Size.of(word) else fail Damaged { what: "page {number} has a number that's too large" }
@@ -111,8 +113,8 @@ fn Areas.grow(edit self, area: Area, byte_count: Size) -> Size {
 // Returns the number of the page that has this byte, and the byte's offset there.
 fn Areas.locate(self, area: Area, offset: Int) -> (Size, Size) {
   allocation = @layout.areas[Int(area)]
-  if offset >= allocation.size {
-    fail Damaged { what: "a record points past the end of the {area.name} area" }
+  if not 0 <= offset < allocation.size {
+    fail Damaged { what: "a record points outside the {area.name} area" }
   }
 
   page = offset / page_capacity

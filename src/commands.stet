@@ -1,4 +1,5 @@
 // What each command does within its transaction, and how it words its reply.
+import ./audit
 import ./constraints { Chain, Constraint }
 import ./graph { Position }
 import ./names { Name }
@@ -58,6 +59,13 @@ pub fn why(edit records: Records, constraint: Constraint) -> Reply {
     some(chain) => Reply { text: refusal(constraint, chain), is_no: true }
     none => Reply { text: "allowed: {constraint} closes no loop\n" }
   }
+}
+
+pub fn check(edit records: Records) -> Reply {
+  audit.check(edit records)
+  movements = records.movement_count().with_noun("movement", "movements")
+  links = records.link_count().with_noun("constraint", "constraints")
+  Reply { text: "ok: {movements}, {links}\n" }
 }
 
 fn refusal(constraint: Constraint, chain: Chain) -> Text {

@@ -24,6 +24,7 @@ type Command =
   | position(name: Name)               // show where a movement is
   | forces(first: Name, second: Name)  // say whether FIRST has to come before SECOND
   | why(first: Name, second: Name)     // show the loop for which that link is refused
+  | check                              // verify every page, position and constraint
 
 type Names = List<Name> where it.size > 0
 type Bound = Int where it >= 1
@@ -43,7 +44,7 @@ fn access_for(command: Command) -> Access {
   match command {
     :init => :create
     :add(_) | :link(_, _) => :write
-    :scan(_) | :position(_) | :forces(_, _) | :why(_, _) => :read
+    :scan(_) | :position(_) | :forces(_, _) | :why(_, _) | :check => :read
   }
 }
 
@@ -61,6 +62,7 @@ fn run(folder: Path, command: Command) -> Reply {
     :position(name) => commands.position(edit store, name)
     :forces(first, second) => commands.forces(edit store, Constraint { first, second })
     :why(first, second) => commands.why(edit store, Constraint { first, second })
+    :check => commands.check(edit store)
   }
 
   if access is not :read { store.commit() }

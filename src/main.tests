@@ -1,7 +1,8 @@
 // These tests run the real main on a simulated machine.
 import server/scenarios {
-  CommandResult, check_concurrent, read_file_bytes, run_command, start_command,
+  CommandResult, check_concurrent, read_file_bytes, run_command, start_command, write_file,
 }
+import ./journal { page_size }
 
 // Runs a test's commands on a machine whose store, db, has the movements a to e in that order.
 fn with_store(scene: fn()) {
@@ -80,6 +81,23 @@ test "a wrong request exits with 2" with scenarios {
     expect run_command("other add a") == failed(2, "other isn't a store")
     expect run_command("db add 'x->y'").exit_code == 2
     expect run_command("--help").stdout.contains("usage")
+  })
+}
+
+test "with any page damaged, check says so, and scan does too or is right" with scenarios {
+  with_store(() => {
+    expect run_command("db link d b").exit_code == 0
+    expect run_command("db check") == printed("ok: 5 movements, 1 constraint\n")
+    sound = run_command("db scan")
+
+    var bytes = read_file_bytes("db/pages") else panic("init makes this file")
+    page = each(0..bytes.size / page_size)
+    bytes[page * page_size + 1] ^= 1
+    write_file("db/pages", bytes)
+
+    reported = failed(3, "the store is damaged: page {page} has a wrong checksum")
+    expect run_command("db check") == reported
+    expect [sound, reported].has(run_command("db scan"))
   })
 }
 

@@ -49,6 +49,11 @@ pub fn Pager.change_page(edit self, number: Size, change: fn(edit Page)) {
   change(edit @cache.value_at(slot))
 }
 
+// Fails if any page is damaged.
+pub fn Pager.verify_pages(edit self) {
+  for number in 0..@page_count { _ = @cache_slot(number) }
+}
+
 fn Pager.cache_slot(edit self, number: Size) -> Int {
   @cache.position(number) else @cache.position_or_insert(number, load_page(@file, number))
 }

@@ -36,6 +36,8 @@ pub fn open(folder: Path, access: Access) -> Records {
 
 pub fn Records.commit(take self) { @areas.commit() }
 
+pub fn Records.verify_pages(edit self) { @areas.verify_pages() }
+
 pub fn Records.movement_count(self) -> Size { @areas.word_count(:order) }
 
 // Puts a new movement last. One that's already there stays where it is.
