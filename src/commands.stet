@@ -1,9 +1,10 @@
 // What each command does within its transaction, and how it words its reply.
 import ./audit
+import ./batch { BadLine, Line }
 import ./constraints { Chain, Constraint }
 import ./graph { Position }
 import ./names { Name }
-import ./records { Records }
+import ./records { Records, UnknownMovement }
 
 // `is_no` says that a constraint was refused, or that a question's answer is no.
 pub data Reply { text: Text = "", is_no: Bool = false }
@@ -47,6 +48,31 @@ pub fn link(edit records: Records, constraint: Constraint) -> Reply {
   }
 }
 
+// Reports each refused constraint and carries on, but fails at a movement that doesn't exist.
+pub fn load(edit records: Records, lines: [Line]) -> Reply {
+  (old_movements, old_links) = (records.movement_count(), records.link_count())
+  var text = "", refused = 0
+  for line in lines {
+    match line.entry {
+      :add(name) => _ = records.add_movement(name)
+      :link(constraint) => {
+        outcome = constraints.add(edit records, constraint) catch UnknownMovement(unknown) {
+          fail BadLine { number: line.number, problem: "{unknown}" }
+        }
+
+        if outcome is :refused(chain) {
+          text.add(refusal(constraint, chain))
+          refused += 1
+        }
+      }
+    }
+  }
+
+  added = counts(records.movement_count() - old_movements, records.link_count() - old_links)
+  text.add("added {added}; refused {refused.with_commas()}\n")
+  Reply { text, is_no: refused > 0 }
+}
+
 pub fn forces(edit records: Records, constraint: Constraint) -> Reply {
   match constraints.forcing_chain(edit records, constraint) {
     some(chain) => Reply { text: "yes: {chain}\n" }
@@ -63,9 +89,12 @@ pub fn why(edit records: Records, constraint: Constraint) -> Reply {
 
 pub fn check(edit records: Records) -> Reply {
   audit.check(edit records)
-  movements = records.movement_count().with_noun("movement", "movements")
-  links = records.link_count().with_noun("constraint", "constraints")
-  Reply { text: "ok: {movements}, {links}\n" }
+  Reply { text: "ok: {counts(records.movement_count(), records.link_count())}\n" }
+}
+
+fn counts(movement_count: Int, link_count: Int) -> Text {
+  movements = movement_count.with_noun("movement", "movements")
+  "{movements}, {link_count.with_noun("constraint", "constraints")}"
 }
 
 fn refusal(constraint: Constraint, chain: Chain) -> Text {

@@ -6,6 +6,7 @@ import cli
 import io
 import system
 import ./areas { NotAStore }
+import ./batch { BadLine, Line }
 import ./commands { Reply }
 import ./constraints { Constraint }
 import ./damage { Damaged }
@@ -17,14 +18,15 @@ import ./records { UnknownMovement }
 data Options { store: cli.File, command: Command }
 
 type Command =
-  | init                               // create an empty store
-  | add(names: Names)                  // add movements at the end of the order
-  | link(first: Name, second: Name)    // require FIRST to come before SECOND
-  | scan(Stretch)                      // list the movements in order
-  | position(name: Name)               // show where a movement is
+  | init  // create an empty store
+  | add(names: Names)  // add movements at the end of the order
+  | link(first: Name, second: Name)  // require FIRST to come before SECOND
+  | load  // apply the `add NAME` and `link FIRST -> SECOND` lines on standard input
+  | scan(Stretch)  // list the movements in order
+  | position(name: Name)  // show where a movement is
   | forces(first: Name, second: Name)  // say whether FIRST has to come before SECOND
-  | why(first: Name, second: Name)     // show the loop for which that link is refused
-  | check                              // verify every page, position and constraint
+  | why(first: Name, second: Name)  // show the loop for which that link is refused
+  | check  // verify every page, position and constraint
 
 type Names = List<Name> where it.size > 0
 type Bound = Int where it >= 1
@@ -36,6 +38,9 @@ data Stretch {
 
 Options is cli.Cli { store as "STORE", command as "COMMAND" }
 
+// The journal may have been saved before the failure, and then the change stands.
+data CommitFailed { cause: Text }
+
 const exit_no: u8 = 1
 const exit_bad_request: u8 = 2
 const exit_storage_failed: u8 = 3
@@ -43,12 +48,15 @@ const exit_storage_failed: u8 = 3
 fn access_for(command: Command) -> Access {
   match command {
     :init => :create
-    :add(_) | :link(_, _) => :write
+    :add(_) | :link(_, _) | :load => :write
     :scan(_) | :position(_) | :forces(_, _) | :why(_, _) | :check => :read
   }
 }
 
 fn run(folder: Path, command: Command) -> Reply {
+  // The input is read before the store is locked, so that slow typing holds nobody up.
+  lines = if command is :load { batch.parse(io.read_stdin()) } else { List<Line>() }
+
   access = access_for(command)
   var store = records.open(folder, access) catch io.Error { reason: :missing, .. } {
     fail NotAStore {}
@@ -58,6 +66,7 @@ fn run(folder: Path, command: Command) -> Reply {
     :init => Reply {}
     :add(added) => commands.add(edit store, added)
     :link(first, second) => commands.link(edit store, Constraint { first, second })
+    :load => commands.load(edit store, lines)
     :scan(stretch) => commands.scan(edit store, stretch.from, stretch.to)
     :position(name) => commands.position(edit store, name)
     :forces(first, second) => commands.forces(edit store, Constraint { first, second })
@@ -65,7 +74,10 @@ fn run(folder: Path, command: Command) -> Reply {
     :check => commands.check(edit store)
   }
 
-  if access is not :read { store.commit() }
+  if access is not :read {
+    store.commit() catch cause { fail CommitFailed { cause: "{cause}" } }
+  }
+
   reply
 }
 
@@ -80,6 +92,11 @@ fn main() -> u8 {
     return match failure {
       NotAStore(_) => report(exit_bad_request, "{options.store.text()} isn't a store")
       UnknownMovement(e) => report(exit_bad_request, "{e}")
+      BadLine(e) => report(exit_bad_request, "{e}; nothing was saved")
+      CommitFailed(e) => report(
+        exit_storage_failed,
+        "{e.cause}; the change may not have been saved, so run it again",
+      )
       Damaged(e) => report(exit_storage_failed, "{e}")
       io.Error(e) => report(exit_storage_failed, "{e}")
     }

@@ -73,6 +73,28 @@ test "a movement forces another by constraints, and not just by coming first" wi
   })
 }
 
+test "load reports refusals, and saves the rest" with scenarios {
+  with_store(() => {
+    plan = "# Friday\nadd IC 7\nlink IC 7 -> e\nlink e -> IC 7\nlink b -> a\n"
+    refusal = "refused: e -> IC 7 would close the loop e -> IC 7 -> e\n"
+    expect run_command("db load", input: plan)
+      == printed("{refusal}added 1 movement, 2 constraints; refused 1\n", 1)
+    expect run_command("db load", input: plan)
+      == printed("{refusal}added 0 movements, 0 constraints; refused 1\n", 1)
+    expect run_command("db scan") == printed("1 b\n2 a\n3 c\n4 d\n5 IC 7\n6 e\n")
+  })
+}
+
+test "load saves nothing if a line has a mistake" with scenarios {
+  with_store(() => {
+    expect run_command("db load", input: "add f\nlink b -> a\nlink a -> x")
+      == failed(2, "line 3: there's no movement named \"x\"; nothing was saved")
+    expect run_command("db load", input: "add f\nlink a b")
+      == failed(2, "line 2: expected `add NAME` or `link FIRST -> SECOND`; nothing was saved")
+    expect run_command("db check") == printed("ok: 5 movements, 0 constraints\n")
+  })
+}
+
 test "a wrong request exits with 2" with scenarios {
   with_store(() => {
     expect run_command("db position x") == failed(2, "there's no movement named \"x\"")
@@ -116,6 +138,7 @@ table Concurrent | arguments: Str {
   add_y          | "db add y"
   link           | "db link d b"
   opposite_link  | "db link b d"
+  load           | "db load"
   scan           | "db scan"
 }
 
@@ -123,5 +146,14 @@ test "two commands at once act as if one ran after the other" (
   first: Concurrent,
   second: Concurrent,
 ) with scenarios {
-  with_store(() => check_concurrent(first.arguments, second.arguments, reads: ["db scan"]))
+  plan = "add z\nlink z -> b\nlink b -> d\n"
+  with_store(
+    () => check_concurrent(
+      first.arguments,
+      second.arguments,
+      reads: ["db scan", "db check"],
+      first_input: plan,
+      second_input: plan,
+    )
+  )
 }

@@ -1,0 +1,54 @@
+// The input of `load`. Each line is `add NAME`, `link FIRST -> SECOND`, a # comment or blank.
+import unicode
+import ./constraints { Constraint }
+import ./names { Name }
+
+pub type Entry = add(Name) | link(Constraint)
+pub data Line { number: Int, entry: Entry }
+pub data BadLine { number: Int, problem: Text }
+
+BadLine is Shown {
+  fn text(self) -> Text { "line {@number}: {@problem}" }
+}
+
+const byte_order_mark: [u8] = [0xef, 0xbb, 0xbf]
+
+pub fn parse(input: [u8]) -> List<Line> {
+  var lines = List<Line>(), number = 0
+  for bytes in (input.strip_prefix(byte_order_mark) else input).split('\n') {
+    number += 1
+    text = unicode.trim(bytes.utf8() else fail BadLine { number, problem: "it isn't UTF-8" })
+    if text.is_empty() or text.starts_with("#") { continue }
+    entry = parse_entry(text)
+      else fail BadLine { number, problem: "expected `add NAME` or `link FIRST -> SECOND`" }
+    lines.push(Line { number, entry })
+  }
+
+  lines
+}
+
+fn parse_entry(text: Str) -> Entry? {
+  if text.strip_prefix("add ") is some(name) { return :add(try parse_name(name)) }
+  (first, second) = (try text.strip_prefix("link ")).cut_text(names.arrow)
+  :link(Constraint { first: try parse_name(first), second: try parse_name(try second) })
+}
+
+fn parse_name(text: Str) -> Name? {
+  name = unicode.trim(text)
+  if names.is_name(name) { copy name } else { none }
+}
+
+test parse_entry {
+  "add IC 7 departs" => :add("IC 7 departs")
+  "link a b ->  c"   => :link(Constraint { first: "a b", second: "c" })
+  "link a-->b"       => :link(Constraint { first: "a-", second: "b" })
+  "link a > b"       => none
+  "link a -> b -> c" => none
+  "link -> b"        => none
+  "add a -> b"       => none
+  "a"                => none
+}
+
+expect parse("\u{feff}# plan\r\n\r\nadd a\r\n") == [Line { number: 3, entry: :add("a") }]
+expect parse("add a\nremove a") fails BadLine { number: 2, .. }
+expect parse([0xff]) fails BadLine { number: 1, problem: "it isn't UTF-8" }
