@@ -1,6 +1,8 @@
 // These tests run the real main on a simulated machine.
+import tasks
 import server/scenarios {
-  CommandResult, check_concurrent, read_file_bytes, run_command, start_command, write_file,
+  CommandResult, check_all_or_nothing, check_concurrent, power_loss, read_file_bytes, run_command,
+  set_disk_fault, start_command, write_file,
 }
 import ./journal { page_size }
 
@@ -156,4 +158,46 @@ test "two commands at once act as if one ran after the other" (
       second_input: plan,
     )
   )
+}
+
+test "whatever fails, a renumbering is all there or not there at all" with scenarios {
+  with_store(() => {
+    expect run_command("db load", input: "link a -> c\nlink d -> e").exit_code == 0
+    check_all_or_nothing("db link e a", reads: ["db scan", "db check"])
+  })
+}
+
+test "whatever fails, a load that adds pages is all there or not there at all" with scenarios {
+  plan = "add f\nlink f -> a\nlink e -> b"
+  with_store(() => check_all_or_nothing("db load", input: plan, reads: ["db scan", "db check"]))
+}
+
+test "whatever fails, init makes a whole store or none" with scenarios {
+  with_store(() => check_all_or_nothing("new init", reads: ["new check"]))
+}
+
+test "when three planners race to close a loop, what's confirmed is kept" with scenarios {
+  pairs = ["e c", "c a", "a e"]
+  with_store(() => {
+    results = simulate(() => tasks.map(pairs, pair => run_command("db link {pair}")))
+
+    // This builds on whatever the failure left behind.
+    expect run_command("db add f") == printed("6 f\n")
+    power_loss()
+
+    expect run_command("db check").stdout.starts_with("ok: 6 movements")
+    expect results.count(result => result.exit_code == 0) <= 2
+    for index, pair in pairs {
+      if results[index].exit_code == 0 { expect run_command("db forces {pair}").exit_code == 0 }
+    }
+  })
+}
+
+test "on a full disk, a change fails with 3 and questions are still answered" with scenarios {
+  with_store(() => {
+    set_disk_fault(:full)
+    result = run_command("db link e a")
+    expect result.exit_code == 3 and result.stdout == "" and result.stderr.contains("run it again")
+    expect run_command("db position e") == printed("5 e\n")
+  })
 }
