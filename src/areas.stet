@@ -28,7 +28,7 @@ pub type Areas { pages: Pager, layout: Layout, has_new_layout: Bool }
 
 pub fn open(folder: Path, access: Access) -> Areas {
   var pages = pager.open(folder, access)
-  if pages.page_count > 0 {
+  if pages.page_count() > 0 {
     layout = pages.read_page(0, page => decode_layout(page)) else fail NotAStore {}
     return Areas { pages, layout, has_new_layout: false }
   }

@@ -8,13 +8,13 @@ import ./journal { Journal, Page, page_capacity, page_size }
 // folder and the file if they're missing.
 pub type Access = read | write | create
 
+data CachedPage { page: Box<Page>, is_changed: Bool }
+
 pub type Pager {
   folder: Path,
   file: io.File,
-  old_page_count: Size,  // The file is known to hold this many pages durably.
-  pub readonly page_count: Size,
-  cache: Map<Size, Page>,
-  changed: Set<Size>,
+  old_page_count: Size,      // The file is known to hold this many pages durably.
+  cache: List<CachedPage?>,  // for every page, by its number. A Map here slows a search.
 }
 
 // Waits for its turn at the file. If a journal was left behind, its pages start out as this
@@ -27,9 +27,14 @@ pub fn open(folder: Path, access: Access) -> Pager {
   file.lock(shared: access is :read)
 
   unfinished = journal.load(folder) else Journal { old_page_count: count_pages(file), pages: Map() }
-  Journal { old_page_count, pages } = take unfinished
-  page_count = old_page_count + pages.count((number, _) => number >= old_page_count)
-  Pager { folder, file, old_page_count, page_count, changed: Set.of(pages.keys()), cache: pages }
+  var cache = List<CachedPage?>()
+  cache.grow_to(unfinished.old_page_count, none)
+  for number, page in unfinished.pages {
+    cache.grow_to(number + 1, none)
+    cache[number] = CachedPage { page: Box.of(page), is_changed: true }
+  }
+
+  Pager { folder, file, old_page_count: unfinished.old_page_count, cache }
 }
 
 fn count_pages(file: io.File) -> Size {
@@ -38,54 +43,60 @@ fn count_pages(file: io.File) -> Size {
   size / page_size
 }
 
+pub fn Pager.page_count(self) -> Size { @cache.size }
+
 pub fn Pager.read_page<T: Owned>(edit self, number: Size, look: fn(Page) -> T) -> T {
-  slot = @cache_slot(number)
-  look(@cache.value_at(slot))
+  look(@cached(number).page)
 }
 
 pub fn Pager.change_page(edit self, number: Size, change: fn(edit Page)) {
-  slot = @cache_slot(number)
-  @changed.add(number)
-  change(edit @cache.value_at(slot))
+  edit cached = @cached(number)
+  cached.is_changed = true
+  change(edit cached.page)
 }
 
 // Fails if any page is damaged.
 pub fn Pager.verify_pages(edit self) {
-  for number in 0..@page_count { _ = @cache_slot(number) }
+  for number in 0..@cache.size {
+    @read_page(number, _ => {})
+  }
 }
 
-fn Pager.cache_slot(edit self, number: Size) -> Int {
-  @cache.position(number) else @cache.position_or_insert(number, load_page(@file, number))
+fn Pager.cached(edit self, number: Size) -> edit CachedPage fails Damaged | io.Error {
+  edit slot = @cache.get(number) else fail Damaged { what: "page {number} is missing" }
+  if slot is none {
+    slot = CachedPage { page: load_page(@file, number), is_changed: false }
+  }
+
+  slot else panic("the page has just been cached")
 }
 
-fn load_page(file: io.File, number: Size) -> Page {
+fn load_page(file: io.File, number: Size) -> Box<Page> {
   bytes = file.read_exact(number * page_size, page_size)
     else fail Damaged { what: "page {number} is missing" }
   contents = damage.verified(bytes, number)
     else fail Damaged { what: "page {number} has a wrong checksum" }
 
-  var page = [u8(0); page_capacity]
+  var page = Box.of([u8(0); page_capacity])
   page.copy_from(contents)
   page
 }
 
 // Adds pages of zeros at the end, and returns the number of the first.
 pub fn Pager.allocate(edit self, count: Size) -> Size {
-  first = @page_count
-  @page_count += count
-  for number in first..@page_count {
-    @cache[number] = [0; page_capacity]
-    @changed.add(number)
-  }
-
+  first = @cache.size
+  @cache.grow_by(count, CachedPage { page: Box.of([0; page_capacity]), is_changed: true })
   first
 }
 
 // Makes the changes durable. If this fails or is killed, either all of them are kept or none is.
 pub fn Pager.commit(take self) {
-  if @changed.is_empty() { return }
-  pages = Map.of(@changed.keys().sorted(), number => (number, @cache[number]))
-  change = Journal { old_page_count: @old_page_count, pages }
+  var change = Journal { old_page_count: @old_page_count, pages: Map() }
+  for number, slot in @cache {
+    if slot is some(cached) and cached.is_changed { change.pages[number] = cached.page }
+  }
+
+  if change.pages.is_empty() { return }
   journal.save(@folder, change)
 
   // After a failed sync, some file systems go on losing what's written to the blocks that it was

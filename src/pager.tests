@@ -6,13 +6,13 @@ with Fs, Disk, FileInfo, FileControl = FakeDisk.new()
 fn grow_and_mark(mark: u8) {
   var pager = open("db", :create)
   _ = pager.allocate(2)
-  for number in 0..pager.page_count { pager.change_page(number, (edit page) => page.fill(mark)) }
+  for number in 0..pager.page_count() { pager.change_page(number, (edit page) => page.fill(mark)) }
   pager.commit()
 }
 
 fn marks() -> List<u8> {
   var pager = open("db", :read), found = List<u8>()
-  for number in 0..pager.page_count { found.push(pager.read_page(number, page => page[0])) }
+  for number in 0..pager.page_count() { found.push(pager.read_page(number, page => page[0])) }
   found
 }
 
@@ -60,6 +60,10 @@ test "a file that's cut short is reported" {
   grow_and_mark(1)
   Fs.files["db/pages"].truncate(page_size + 1)
   expect marks() fails Damaged { what: "the last page is cut short" }
+
+  Fs.files["db/pages"].truncate(page_size)
+  var pager = open("db", :read)
+  expect pager.read_page(1, page => page[0]) fails Damaged { what: "page 1 is missing" }
 }
 
 test "a damaged journal is reported, and not taken for a change that never happened" {
