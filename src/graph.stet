@@ -8,3 +8,18 @@ pub data Link { first: Position, second: Position }
 
 // Forward follows a link from its first movement to its second.
 pub type Direction = forward | backward
+
+pub spec fn is_step(links: [Link], from: Position, to: Position, direction: Direction) -> Bool {
+  match direction {
+    :forward => links.has(Link { first: from, second: to })
+    :backward => links.has(Link { first: to, second: from })
+  }
+}
+
+// The chain runs between these two movements, and each of its steps is one of the links.
+pub spec fn is_chain(links: [Link], chain: [Position], from: Position, to: Position) -> Bool {
+  chain.size > 0
+    and chain[0] == from
+    and chain[chain.size - 1] == to
+    and every at in 1..chain.size { is_step(links, chain[at - 1], chain[at], :forward) }
+}

@@ -14,10 +14,10 @@ pub fn decide<E>(
 ) -> Decision {
   if link.first < link.second { return :accept(Moves()) }
 
-  later = search.explore(link.second, link.first, position => neighbors(position, :forward))
+  later = search.explore(link.second, link.first, :forward, neighbors)
   if later.chain() is some(chain) { return :refuse(chain) }
 
-  earlier = search.explore(link.first, link.second, position => neighbors(position, :backward))
+  earlier = search.explore(link.first, link.second, :backward, neighbors)
   :accept(renumber.reassign(earlier.reached.sorted(), later.reached.sorted()))
 }
 
@@ -28,5 +28,5 @@ pub fn forcing_chain<E>(
   neighbors: fn(Position, Direction) -> List<Position> fails E,
 ) -> List<Position>? {
   if first >= second { return none }
-  search.explore(first, second, position => neighbors(position, :forward)).chain()
+  search.explore(first, second, :forward, neighbors).chain()
 }
