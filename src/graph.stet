@@ -9,6 +9,10 @@ pub data Link { first: Position, second: Position }
 // Forward follows a link from its first movement to its second.
 pub type Direction = forward | backward
 
+pub spec fn all_point_forward(links: [Link]) -> Bool {
+  every link in links { link.first < link.second }
+}
+
 pub spec fn is_step(links: [Link], from: Position, to: Position, direction: Direction) -> Bool {
   match direction {
     :forward => links.has(Link { first: from, second: to })
