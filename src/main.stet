@@ -14,6 +14,15 @@ import ./names { Name }
 import ./pager { Access }
 import ./records { UnknownMovement }
 
+// A commit is the only way that anything is written. The rest create an empty store and lock it.
+claim never uses files except [
+  files.read,
+  pager.Pager.commit,
+  io.make_folders,
+  io.open_to_write,
+  io.File.lock,
+]
+
 // Keeps train movements in an order that respects every constraint. STORE is a folder.
 data Options { store: cli.File, command: Command }
 
@@ -54,6 +63,12 @@ fn access_for(command: Command) -> Access {
 }
 
 fn run(folder: Path, command: Command) -> Reply {
+  claim if succeeds and command is :init | :add(_) | :link(_, _) | :load {
+    pager.Pager.commit returned _
+  }
+
+  claim before pager.Pager.commit(_) { command is :init | :add(_) | :link(_, _) | :load }
+
   // The input is read before the store is locked, so that slow typing holds nobody up.
   lines = if command is :load { batch.parse(io.read_stdin()) } else { List<Line>() }
 

@@ -91,6 +91,11 @@ pub fn Pager.allocate(edit self, count: Size) -> Size {
 
 // Makes the changes durable. If this fails or is killed, either all of them are kept or none is.
 pub fn Pager.commit(take self) {
+  // No page is touched until the journal is durable, and the journal stays until the pages are.
+  claim before io.File.resize(_, _) { io.save returned _ and not io.File.sync called }
+  claim before io.File.write_at(_, _, _) { io.save returned _ and not io.File.sync called }
+  claim before io.remove(_, _) { io.File.sync returned _ }
+
   var change = Journal { old_page_count: @old_page_count, pages: Map() }
   for number, slot in @cache {
     if slot is some(cached) and cached.is_changed { change.pages[number] = cached.page }
