@@ -2,7 +2,7 @@
 // files: its caller passes a function that lists the movements that one is linked to.
 import ./graph { Direction, Link, Position, all_point_forward, is_chain, is_step }
 import ./renumber { Moves, moved }
-import ./search { Search, answers_agree_with, is_between }
+import ./search { Search, answers_agree_with }
 
 part proofs/ordering
 

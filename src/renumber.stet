@@ -57,18 +57,8 @@ pub fn reassign(earlier: [Position], later: [Position]) -> Moves {
   affected = earlier + later
   places = merge(earlier, later)
   var moves = Moves()
-  prove if are_separate_groups(earlier, later) {
-    every j in 0..affected.size {
-      every i in 0..j { affected[i] != affected[j] }
-    }
-  }
 
   for index, position in affected {
-    invariant every other: Position { moves.has(other) == affected[..index].has(other) }
-    invariant every other: Position {
-      if moves.has(other) { places.has(moved(moves, other)) }
-    }
-
     invariant if are_separate_groups(earlier, later) {
       every at in 0..index { moved(moves, affected[at]) == places[at] }
     }
@@ -107,7 +97,6 @@ fn merge(left: [Position], right: [Position]) -> List<Position> {
     invariant from_left <= left.size
       and from_right <= right.size
       and merged.size == from_left + from_right
-    invariant every position in merged { left.has(position) or right.has(position) }
     invariant if is_separate and from_left < left.size {
       every position in merged { position < left[from_left] }
     }
@@ -120,13 +109,8 @@ fn merge(left: [Position], right: [Position]) -> List<Position> {
       every at in 0..from_right { right[at] < left[from_left] }
     }
 
-    invariant if is_separate { is_ascending(merged) }
     invariant if is_separate {
       every at in 0..min(left.size, merged.size) { merged[at] <= left[at] }
-    }
-
-    invariant if is_separate {
-      every at in left.size..merged.size { merged[at] >= right[at - left.size] }
     }
 
     if from_right == right.size or (from_left < left.size and left[from_left] < right[from_right]) {

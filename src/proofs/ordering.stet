@@ -13,12 +13,8 @@ proof fn searches_never_meet(links: [Link], earlier: Search, later: Search) {
   require is_exhausted(links, later, :forward)
   require search.follows_links(links, earlier.reached, earlier.parents, :backward)
   claim every position in earlier.reached { not later.reached.has(position) }
-
-  prove every at in 0..earlier.reached.size { not later.reached.has(earlier.reached[at]) }
 }
 
-// A link that enters `earlier` or leaves `later` has its other end outside the stretch, so no move
-// within the stretch can turn it around.
 proof fn order_is_restored(
   links: [Link],
   added: Link,
@@ -37,11 +33,13 @@ proof fn order_is_restored(
   prove stays_in_stretch(moves, added)
   prove every link in links { moved(moves, link.first) < moved(moves, link.second) } by {
     prove is_step(links, link.first, link.second, :forward)
-    prove is_step(links, link.second, link.first, :backward)
+
+    // A link that leaves `later` ends beyond the stretch, so no move within it turns it around.
     prove if later.reached.has(link.first) {
       later.reached.has(link.second) or link.second > added.first
     }
 
+    // In the same way, a link that enters `earlier` starts before the stretch.
     prove if earlier.reached.has(link.second) {
       earlier.reached.has(link.first) or link.first < added.second
     }
@@ -51,11 +49,6 @@ proof fn order_is_restored(
 proof fn chain_ascends(links: [Link], chain: [Position], from: Position, to: Position) {
   require all_point_forward(links) and is_chain(links, chain, from, to)
   claim renumber.is_ascending(chain)
-
-  prove every at in 1..chain.size { chain[at - 1] < chain[at] }
-  prove every j in 0..chain.size {
-    every i in 0..j { chain[i] < chain[j] }
-  }
 }
 
 proof fn no_chain_leads_back(from: Position, to: Position) {
@@ -81,8 +74,6 @@ proof fn no_chain_escapes(found: Search) {
       if is_chain(links, chain, found.start, found.goal) { found.reached.has(found.goal) }
     } by {
       chain_ascends(links, chain, found.start, found.goal)
-      prove every at in 0..chain.size { is_between(chain[at], found.start, found.goal) }
-      prove every at in 0..chain.size { found.reached.has(chain[at]) }
     }
   }
 }
