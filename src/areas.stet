@@ -30,6 +30,7 @@ pub fn open(folder: Path, access: Access) -> Areas {
   var pages = pager.open(folder, access)
   if pages.page_count() > 0 {
     layout = pages.read_page(0, page => decode_layout(page)) else fail NotAStore {}
+    layout.check_page_count(pages.page_count())
     return Areas { pages, layout, has_new_layout: false }
   }
 
@@ -42,6 +43,14 @@ fn decode_layout(page: [u8]) -> Layout? {
   if not page.starts_with(signature) { return none }
   var at = signature.size
   bytes.try_decode_at<Layout>(page, edit at)
+}
+
+// If the file has lost its last pages, their numbers would be given out again, to another area.
+fn Layout.check_page_count(self, found: Size) {
+  expected = 1 + @areas.sum(area => pages_in_extents(area.extents.size))
+  if found != expected {
+    fail Damaged { what: "it should have {expected} pages, but has {found}" }
+  }
 }
 
 pub fn Areas.commit(take self) {

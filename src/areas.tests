@@ -47,3 +47,11 @@ test "a file with no signature isn't a store" {
   pages.commit()
   expect open("db", :create) fails NotAStore {}
 }
+
+test "a file that has lost whole pages is reported" {
+  var areas = open("db", :create)
+  areas.append_words(:order, [7])
+  areas.commit()
+  Fs.files["db/pages"].truncate(journal.page_size)
+  expect open("db", :write) fails Damaged { what: "it should have 2 pages, but has 1" }
+}
