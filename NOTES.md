@@ -12,4 +12,16 @@
 4. One movement is said to force another exactly when a chain of constraints leads from the one to the other.
 5. After a kill, a power cut or a failing disk, all of a command's change is there or none of it is. What a command has confirmed is never lost.
 6. Planners who work at the same time never lose each other's changes, or see half of one.
-7. A damaged file is reported, and never gives a wrong answer.
+7. If bytes in the files get damaged, a command that needs them says so, and never answers from them.
+
+## Other rules
+- Positions run from 1 with no gaps. `scan` includes both of its bounds, and lists nothing for a stretch that has no movements.
+- A name is UTF-8 of any length, and is compared exactly. It can't be empty, have a space at either end, or contain `->` or a control character. On the command line, one that begins with a dash goes after `--`.
+- A constraint can only name movements that have been added, so a typing mistake doesn't create one.
+- Adding a store, a movement or a constraint that's already there succeeds, and changes nothing. A constraint that others already imply is still stored.
+- A movement doesn't force itself, and linking it to itself is refused as a loop.
+- `why` exits as `link` would: with 1 if it shows a loop.
+- `load` skips blank lines and those that begin with `#`. If a line is malformed or names an unknown movement, nothing is saved.
+- A command that fails while it commits may still have made its change. Running it again settles that.
+- A command that writes waits for all others, with no time limit. Questions run side by side, and never write, even after a crash.
+- A `journal` that's left after a crash is part of the store, so copy the whole folder and never delete it. The next command that writes clears it away.
