@@ -25,3 +25,4 @@
 - A command that fails while it commits may still have made its change. Running it again settles that.
 - A command that writes waits for all others, with no time limit. Questions run side by side, and never write, even after a crash.
 - A `journal` that's left after a crash is part of the store, so copy the whole folder and never delete it. The next command that writes clears it away.
+- A store in format 1, which has no manifest, is read as it is, and the first command that writes upgrades it, even `init`. The build that made it can't open it after that. A page that went stale before the upgrade is only found by `check`, and only if the records disagree.

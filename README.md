@@ -39,7 +39,7 @@ Build it with `stet build -o tmp/order`, and put that on your PATH. A store is a
 It exits with 0 for done or yes, 1 for refused or no, 2 for a mistake in the request, and 3 for damage or a failing disk. Any command is safe to repeat, and there's nothing to repair after a kill.
 
 ## How it's stored
-The file `pages` has checksummed pages of 4 KB, which are read as they're needed. A change is first saved in the file `journal`, and then written in place. From the bottom up, the layers in src/ are journal and pager, areas, names and records, constraints, and commands. The algorithm is in ordering, search and renumber, which use no files.
+The file `pages` has checksummed pages of 4 KB, which are read as they're needed. It ends with a manifest, which lists every page's checksum. A change is first saved in the file `journal`, and then written in place. From the bottom up, the layers in src/ are journal, manifest and pager, areas, names and records, constraints, and commands. The algorithm is in ordering, search and renumber, which use no files.
 
 A `link` that moves little takes a few milliseconds, even among a million movements. Loading 15,000 constraints on 5,000 shuffled movements takes 0.3 s. A load's time follows how much has to move, so nine times as many of both take 44 s, while a million that are already in order take 1.3 s. A command holds the pages that it touches in memory, and needs about four times their size to commit them.
 
@@ -57,4 +57,5 @@ Of the files, it's proved that a page is only written after a journal has been s
 - That a change is all there or not at all after a kill, a power cut or a disk failure, and that a confirmed one is kept. These are simulated at each file operation, and the built program is also killed as it commits.
 - That commands which run at the same time act as if they took turns.
 
-A page's checksum, and the journal's, is checked whenever it's read from the disk. A page that has been replaced by an older copy of itself passes that, and `check` finds it only if the records then disagree.
+## What's checked as it runs
+Whenever a page, the manifest or the journal is read from the disk, its checksum is checked. A page also has to be the copy that the manifest lists, and a journal mustn't be older than the manifest, so an older copy of either is reported as damage. If the manifest is put back too, along with every page that a command reads, that's a restored backup, and the command answers from it.

@@ -5,10 +5,14 @@
 import bytes { Bytes }
 import ./damage { Damaged }
 import ./journal { page_capacity }
+import ./manifest
 import ./pager { Access, Pager }
 
 // Page 0 begins with this, and the Layout follows. Change its number if a record's fields change.
-const signature = "stored order of events 1\n"
+const signature = "stored order of events 2\n"
+
+// Format 1 has the same pages, but no manifest. The first command that writes upgrades it.
+const format_1_signature = "stored order of events 1\n"
 
 // This divides `page_capacity`, so no word is split between two pages.
 const word_size = 8
@@ -31,7 +35,9 @@ pub fn open(folder: Path, access: Access) -> Areas {
   if pages.page_count() > 0 {
     layout = pages.read_page(0, page => decode_layout(page)) else fail NotAStore {}
     layout.check_page_count(pages.page_count())
-    return Areas { pages, layout, has_new_layout: false }
+    is_format_1 = pages.read_page(0, page => page.starts_with(format_1_signature))
+    if not is_format_1 and not pages.had_manifest { fail manifest.lost() }
+    return Areas { pages, layout, has_new_layout: is_format_1 }
   }
 
   if access is not :create { fail NotAStore {} }
@@ -40,7 +46,7 @@ pub fn open(folder: Path, access: Access) -> Areas {
 }
 
 fn decode_layout(page: [u8]) -> Layout? {
-  if not page.starts_with(signature) { return none }
+  if not page.starts_with(signature) and not page.starts_with(format_1_signature) { return none }
   var at = signature.size
   bytes.try_decode_at<Layout>(page, edit at)
 }

@@ -55,3 +55,11 @@ test "a file that has lost whole pages is reported" {
   Fs.files["db/pages"].truncate(journal.page_size)
   expect open("db", :write) fails Damaged { what: "it should have 2 pages, but has 1" }
 }
+
+test "a file that has lost just its manifest isn't taken for format 1" {
+  open("db", :create).commit()
+  Fs.files["db/pages"].truncate(journal.page_size)
+  expect open("db", :read) fails Damaged {
+    what: "the file of pages doesn't end with a sound manifest",
+  }
+}

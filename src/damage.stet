@@ -24,7 +24,7 @@ pub fn verified(bytes: [u8], place: Size = 0) -> [u8]? {
   if bytes.le64(contents.size) == checksum(contents, place) { contents } else { none }
 }
 
-fn checksum(contents: [u8], place: Size) -> u64 {
+pub fn checksum(contents: [u8], place: Size) -> u64 {
   crc.crc64(crc.crc64(0, u64(place).le_bytes()), contents)
 }
 

@@ -4,6 +4,7 @@
 import bytes { Bytes }
 import io
 import ./damage { Damaged }
+import ./manifest { Manifest }
 
 pub const page_size = 4096
 
@@ -15,6 +16,7 @@ pub type Page = [u8; page_capacity]
 pub data Journal {
   old_page_count: Size,  // The pages from here on are new, so `pages` has all of them.
   pages: Map<Size, Page>,
+  manifest: Manifest?,  // as it is after the change. Format 1 had none.
 }
 
 Journal is Bytes { is_saved = true }

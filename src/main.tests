@@ -114,7 +114,7 @@ test "with any page damaged, check says so, and scan does too or is right" with 
     expect run_command("db check") == printed("ok: 5 movements, 1 constraint\n")
     sound = run_command("db scan")
 
-    var bytes = read_file_bytes("db/pages") else panic("init makes this file")
+    var bytes = pages_file()
     page = each(0..bytes.size / page_size)
     bytes[page * page_size + 1] ^= 1
     write_file("db/pages", bytes)
@@ -122,6 +122,32 @@ test "with any page damaged, check says so, and scan does too or is right" with 
     reported = failed(3, "the store is damaged: page {page} has a wrong checksum")
     expect run_command("db check") == reported
     expect [sound, reported].has(run_command("db scan"))
+  })
+}
+
+fn pages_file() -> List<u8> {
+  read_file_bytes("db/pages") else panic("init makes this file")
+}
+
+test "an older copy of a page is reported, and lets no loop in" with scenarios {
+  with_store(() => {
+    expect run_command("db link a e").exit_code == 0
+    older = pages_file()
+    expect run_command("db link d b").exit_code == 0
+
+    // These are the pages that the second link changed.
+    page = each(0, 4, 5, 6)
+    (start, end) = (page * page_size, (page + 1) * page_size)
+    var bytes = pages_file()
+    bytes[start..end].copy_from(older[start..end])
+    write_file("db/pages", bytes)
+
+    for command in ["forces d b", "why b d", "link b d", "check"] {
+      expect run_command("db {command}")
+        == failed(3, "the store is damaged: page {page} isn't the copy that the manifest lists")
+    }
+
+    expect pages_file() == bytes
   })
 }
 
@@ -199,5 +225,32 @@ test "on a full disk, a change fails with 3 and questions are still answered" wi
     result = run_command("db link e a")
     expect result.exit_code == 3 and result.stdout == "" and result.stderr.contains("run it again")
     expect run_command("db position e") == printed("5 e\n")
+  })
+}
+
+// The last build without a manifest wrote these. The pages have a to e and a -> e, and the journal
+// is from an interrupted `link d b`.
+const format_1_pages: [u8] = embed "format_1/pages"
+const format_1_journal: [u8] = embed "format_1/journal"
+
+test "a store in format 1 is read as it is, and upgraded by the first writer" with scenarios {
+  with_store(() => {
+    has_journal = each(false, true)
+    write_file("db/pages", format_1_pages)
+    if has_journal { write_file("db/journal", format_1_journal) }
+    order = if has_journal { "1 a\n2 d\n3 c\n4 b\n5 e\n" } else { "1 a\n2 b\n3 c\n4 d\n5 e\n" }
+    expect run_command("db scan") == printed(order) and pages_file() == format_1_pages
+
+    expect run_command("db init") == CommandResult {}
+    expect pages_file().starts_with("stored order of events 2\n")
+    expect run_command("db scan") == printed(order) and run_command("db check").exit_code == 0
+    expect run_command("db forces a e") == printed("yes: a -> e\n")
+  })
+}
+
+test "whatever fails, a change that upgrades format 1 is all there or not at all" with scenarios {
+  with_store(() => {
+    write_file("db/pages", format_1_pages)
+    check_all_or_nothing("db link e b", reads: ["db scan", "db check"])
   })
 }

@@ -3,6 +3,7 @@
 import io
 import ./damage { Damaged }
 import ./journal { Journal, Page, page_capacity, page_size }
+import ./manifest { Manifest }
 
 // Readers share the file, and a writer has it to itself. To create is to write, and to make the
 // folder and the file if they're missing.
@@ -15,6 +16,8 @@ pub type Pager {
   file: io.File,
   old_page_count: Size,      // The file is known to hold this many pages durably.
   cache: List<CachedPage?>,  // for every page, by its number. A Map here slows a search.
+  committed: Manifest,       // A page that's read from the file has to match this.
+  pub readonly had_manifest: Bool,
 }
 
 // Waits for its turn at the file. If a journal was left behind, its pages start out as this
@@ -26,7 +29,7 @@ pub fn open(folder: Path, access: Access) -> Pager {
   file = if access is :read { io.open(path) } else { io.open_to_write(path, access is :create) }
   file.lock(shared: access is :read)
 
-  unfinished = journal.load(folder) else Journal { old_page_count: count_pages(file), pages: Map() }
+  unfinished = starting_point(journal.load(folder), file)
   var cache = List<CachedPage?>()
   cache.grow_to(unfinished.old_page_count, none)
   for number, page in unfinished.pages {
@@ -34,12 +37,36 @@ pub fn open(folder: Path, access: Access) -> Pager {
     cache[number] = CachedPage { page: Box.of(page), is_changed: true }
   }
 
-  Pager { folder, file, old_page_count: unfinished.old_page_count, cache }
+  committed = unfinished.manifest else manifest.from_pages(file, unfinished.old_page_count)
+  had_manifest = unfinished.manifest is not none
+  Pager { folder, file, old_page_count: unfinished.old_page_count, cache, committed, had_manifest }
 }
 
-fn count_pages(file: io.File) -> Size {
+// Returns the journal that was left behind, or else one that changes nothing.
+fn starting_point(take leftover: Journal?, file: io.File) -> Journal {
+  in_file = manifest.load(file)
+  if take leftover is some(unfinished) {
+    // The file's manifest may be torn here, but it's never written before its journal.
+    if in_file is some(written) and written.generation > (unfinished.manifest?.generation else 0) {
+      fail Damaged { what: "the journal is older than the pages" }
+    }
+
+    return unfinished
+  }
+
+  old_page_count = if in_file is some(written) {
+    written.checksums.size
+  } else {
+    count_bare_pages(file)
+  }
+
+  Journal { old_page_count, pages: Map(), manifest: in_file }
+}
+
+// In format 1, the file has whole pages and nothing else.
+fn count_bare_pages(file: io.File) -> Size {
   size = file.size()
-  if size % page_size != 0 { fail Damaged { what: "the last page is cut short" } }
+  if size % page_size != 0 { fail manifest.lost() }
   size / page_size
 }
 
@@ -65,17 +92,20 @@ pub fn Pager.verify_pages(edit self) {
 fn Pager.cached(edit self, number: Size) -> edit CachedPage fails Damaged | io.Error {
   edit slot = @cache.get(number) else fail Damaged { what: "page {number} is missing" }
   if slot is none {
-    slot = CachedPage { page: load_page(@file, number), is_changed: false }
+    slot = CachedPage { page: load_page(@file, @committed, number), is_changed: false }
   }
 
   slot else panic("the page has just been cached")
 }
 
-fn load_page(file: io.File, number: Size) -> Box<Page> {
+fn load_page(file: io.File, committed: Manifest, number: Size) -> Box<Page> {
   bytes = file.read_exact(number * page_size, page_size)
     else fail Damaged { what: "page {number} is missing" }
   contents = damage.verified(bytes, number)
     else fail Damaged { what: "page {number} has a wrong checksum" }
+  if committed.checksums.get(number) != bytes.load_le64(page_capacity) {
+    fail Damaged { what: "page {number} isn't the copy that the manifest lists" }
+  }
 
   var page = Box.of([u8(0); page_capacity])
   page.copy_from(contents)
@@ -96,12 +126,10 @@ pub fn Pager.commit(take self) {
   claim before io.File.write_at(_, _, _) { io.save returned _ and not io.File.sync called }
   claim before io.remove(_, _) { io.File.sync returned _ }
 
-  var change = Journal { old_page_count: @old_page_count, pages: Map() }
-  for number, slot in @cache {
-    if slot is some(cached) and cached.is_changed { change.pages[number] = cached.page }
-  }
-
-  if change.pages.is_empty() { return }
+  pages = @changed_pages()
+  if pages.is_empty() { return }
+  next = @next_manifest()
+  change = Journal { old_page_count: @old_page_count, pages, manifest: next }
   journal.save(@folder, change)
 
   // After a failed sync, some file systems go on losing what's written to the blocks that it was
@@ -111,6 +139,28 @@ pub fn Pager.commit(take self) {
     @file.write_at(number * page_size, damage.with_checksum(page, number))
   }
 
+  @file.write_at(@cache.size * page_size, manifest.encode(next))
   @file.sync()
   journal.remove(@folder)
+}
+
+fn Pager.changed_pages(self) -> Map<Size, Page> {
+  var pages = Map<Size, Page>()
+  for number, slot in @cache {
+    if slot is some(cached) and cached.is_changed { pages[number] = cached.page }
+  }
+
+  pages
+}
+
+fn Pager.next_manifest(self) -> Manifest {
+  var checksums = copy @committed.checksums
+  checksums.grow_to(@cache.size, 0)
+  for number, slot in @cache {
+    if slot is some(cached) and cached.is_changed {
+      checksums[number] = damage.checksum(cached.page, number)
+    }
+  }
+
+  Manifest { generation: @committed.generation + 1, checksums }
 }

@@ -16,6 +16,15 @@ fn marks() -> List<u8> {
   found
 }
 
+// Fills page 1 with the mark, and stops the commit once its journal is saved.
+fn leave_journal(mark: u8) {
+  var pager = open("db", :write)
+  pager.change_page(1, (edit page) => page.fill(mark))
+  Disk.resize.answer_next(:failed(:full))
+  expect pager.commit() fails io.Error { reason: :full, .. }
+  expect Fs.files.has("db/journal")
+}
+
 test "committed pages are read back, and no journal is left" {
   grow_and_mark(1)
   grow_and_mark(2)
@@ -59,7 +68,7 @@ test "a damaged page is reported" {
 test "a file that's cut short is reported" {
   grow_and_mark(1)
   Fs.files["db/pages"].truncate(page_size + 1)
-  expect marks() fails Damaged { what: "the last page is cut short" }
+  expect marks() fails Damaged { what: "the file of pages doesn't end with a sound manifest" }
 
   Fs.files["db/pages"].truncate(page_size)
   var pager = open("db", :read)
@@ -68,8 +77,38 @@ test "a file that's cut short is reported" {
 
 test "a damaged journal is reported, and not taken for a change that never happened" {
   grow_and_mark(1)
-  journal.save("db", Journal { old_page_count: 2, pages: Map.of_pairs([(1, [7; page_capacity])]) })
+  leave_journal(7)
   expect marks() == [1, 7]
   Fs.files["db/journal"][100] ^= 1
   expect marks() fails Damaged { what: "the journal has a wrong checksum" }
+}
+
+test "a damaged manifest is reported" {
+  grow_and_mark(1)
+  offset = each(2 * page_size..Fs.files["db/pages"].size)
+  Fs.files["db/pages"][offset] ^= 1
+  expect marks() fails Damaged { what: "the file of pages doesn't end with a sound manifest" }
+}
+
+test "an older copy of a page is reported beside a journal, and after that's finished" {
+  grow_and_mark(1)
+  older = copy Fs.files["db/pages"][..page_size]
+  grow_and_mark(2)
+  leave_journal(7)
+  Fs.files["db/pages"][..page_size].copy_from(older)
+  expect marks() fails Damaged { what: "page 0 isn't the copy that the manifest lists" }
+
+  open("db", :write).commit()
+  expect marks() fails Damaged { what: "page 0 isn't the copy that the manifest lists" }
+}
+
+test "an old journal that's put back doesn't undo a later change" {
+  grow_and_mark(1)
+  leave_journal(7)
+  older = copy Fs.files["db/journal"]
+  grow_and_mark(2)
+  Fs.files["db/journal"] = older
+  expect open("db", each(:read, :write)) fails Damaged {
+    what: "the journal is older than the pages",
+  }
 }
