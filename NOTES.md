@@ -26,3 +26,4 @@
 - A command that writes waits for all others, with no time limit. Questions run side by side, and never write, even after a crash.
 - A `journal` that's left after a crash is part of the store, so copy the whole folder and never delete it. The next command that writes clears it away.
 - A store in format 1, which has no manifest, is read as it is, and the first command that writes upgrades it, even `init`. The build that made it can't open it after that. A page that went stale before the upgrade is only found by `check`, and only if the records disagree.
+- A `pages` file that's empty is damage, and `init` leaves it alone. A folder with no such file, or whose `init` didn't commit, isn't a store.

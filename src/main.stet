@@ -18,7 +18,7 @@ import ./records { UnknownMovement }
 claim never uses files except [
   files.read,
   pager.Pager.commit,
-  io.make_folders,
+  pager.create_if_missing,
   io.open_to_write,
   io.File.lock,
 ]

@@ -151,6 +151,22 @@ test "an older copy of a page is reported, and lets no loop in" with scenarios {
   })
 }
 
+test "a file that's cut short is damage, even if it's empty, and init doesn't hide that"
+    with scenarios {
+  with_store(() => {
+    whole = pages_file()
+    cut = whole[..each(0, 1, page_size, whole.size - whole.size % page_size, whole.size - 1)]
+    write_file("db/pages", cut)
+    for command in ["scan", "check", "add f", "init"] {
+      result = run_command("db {command}")
+      expect result.exit_code == 3 and result.stdout == ""
+      expect result.stderr.starts_with("order: the store is damaged: ")
+    }
+
+    expect pages_file() == cut
+  })
+}
+
 test "a reader that goes away ends the tool with 141" with scenarios {
   with_store(() => {
     process = start_command("db scan")

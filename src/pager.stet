@@ -24,9 +24,9 @@ pub type Pager {
 // transaction's own changes. So a reader sees them without writing anything, and a writer's commit
 // is also the recovery.
 pub fn open(folder: Path, access: Access) -> Pager {
-  if access is :create { io.make_folders(folder) }
+  if access is :create { create_if_missing(folder) }
   path: Path = "{folder}/pages"
-  file = if access is :read { io.open(path) } else { io.open_to_write(path, access is :create) }
+  file = if access is :read { io.open(path) } else { io.open_to_write(path, create: false) }
   file.lock(shared: access is :read)
 
   unfinished = starting_point(journal.load(folder), file)
@@ -42,6 +42,15 @@ pub fn open(folder: Path, access: Access) -> Pager {
   Pager { folder, file, old_page_count: unfinished.old_page_count, cache, committed, had_manifest }
 }
 
+// The file has a manifest from the moment that it exists, so an empty file is always damage.
+pub fn create_if_missing(folder: Path) {
+  claim never uses files except [files.read, io.make_folders, io.save_new]
+
+  io.make_folders(folder)
+  no_pages = manifest.encode(Manifest { generation: 0, checksums: [] })
+  io.save_new("{folder}/pages", no_pages) catch io.Error { reason: :exists, .. } {}
+}
+
 // Returns the journal that was left behind, or else one that changes nothing.
 fn starting_point(take leftover: Journal?, file: io.File) -> Journal {
   in_file = manifest.load(file)
@@ -49,6 +58,11 @@ fn starting_point(take leftover: Journal?, file: io.File) -> Journal {
     // The file's manifest may be torn here, but it's never written before its journal.
     if in_file is some(written) and written.generation > (unfinished.manifest?.generation else 0) {
       fail Damaged { what: "the journal is older than the pages" }
+    }
+
+    // Otherwise a writer would fill the gap with zeros, and confirm its change.
+    if file.size() / page_size < unfinished.old_page_count {
+      fail Damaged { what: "the file of pages is cut short" }
     }
 
     return unfinished
@@ -66,7 +80,7 @@ fn starting_point(take leftover: Journal?, file: io.File) -> Journal {
 // In format 1, the file has whole pages and nothing else.
 fn count_bare_pages(file: io.File) -> Size {
   size = file.size()
-  if size % page_size != 0 { fail manifest.lost() }
+  if size == 0 or size % page_size != 0 { fail manifest.lost() }
   size / page_size
 }
 

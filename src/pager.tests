@@ -112,3 +112,11 @@ test "an old journal that's put back doesn't undo a later change" {
     what: "the journal is older than the pages",
   }
 }
+
+test "a file that's cut short is reported beside a journal too" {
+  grow_and_mark(1)
+  leave_journal(7)
+  size = each(0, 2 * page_size - 1)
+  Fs.files["db/pages"].truncate(size)
+  expect open("db", :write) fails Damaged { what: "the file of pages is cut short" }
+}
