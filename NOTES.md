@@ -22,7 +22,7 @@
 - A movement doesn't force itself, and linking it to itself is refused as a loop.
 - `why` exits as `link` would: with 1 if it shows a loop.
 - `load` skips blank lines and those that begin with `#`. If a line is malformed or names an unknown movement, nothing is saved.
-- A command that fails while it commits may still have made its change. Running it again settles that.
+- A command that fails or is killed while it commits may still have made its change. Running it again settles that. Until then, a question may show a change that a power cut can still undo.
 - A command that writes waits for all others, with no time limit. Questions run side by side, and never write, even after a crash.
 - A `journal` that's left after a crash is part of the store, so copy the whole folder and never delete it. The next command that writes clears it away.
 - A store in format 1, which has no manifest, is read as it is, and the first command that writes upgrades it, even `init`. The build that made it can't open it after that. A page that went stale before the upgrade is only found by `check`, and only if the records disagree.

@@ -1,8 +1,8 @@
 // These tests run the real main on a simulated machine.
 import tasks
 import server/scenarios {
-  CommandResult, check_all_or_nothing, check_concurrent, power_loss, read_file_bytes, run_command,
-  set_disk_fault, start_command, write_file,
+  CommandResult, check_all_or_nothing, check_concurrent, main_host, power_loss, read_file_bytes,
+  run_command, set_disk_fault, start_command, write_file,
 }
 import ./journal { page_size }
 
@@ -212,6 +212,31 @@ test "whatever fails, a renumbering is all there or not there at all" with scena
 test "whatever fails, a load that adds pages is all there or not there at all" with scenarios {
   plan = "add f\nlink f -> a\nlink e -> b"
   with_store(() => check_all_or_nothing("db load", input: plan, reads: ["db scan", "db check"]))
+}
+
+// Fails the command later each time, until its journal is saved and it has written half of a page.
+fn stop_in_first_write(arguments: Str) {
+  before = pages_file()
+  var steps = 0
+  while before.starts_with(pages_file()) {
+    main_host().edit_disk((edit disk) => disk.failing_changes = [steps])
+    expect run_command(arguments).exit_code == 3
+    steps += 1
+  }
+
+  expect read_file_bytes("db/journal") is not none
+}
+
+test "whatever fails, a change on top of a leftover journal is all there or not at all"
+    with scenarios {
+  with_store(() => {
+    stop_in_first_write("db link d b")
+    expect run_command("db scan") == printed("1 a\n2 d\n3 c\n4 b\n5 e\n")
+
+    // The first of these changes the same pages as the journal, and the second only some of them.
+    command = each("db link e d", "db add f")
+    check_all_or_nothing(command, reads: ["db scan", "db check", "db forces d b"])
+  })
 }
 
 test "whatever fails, init makes a whole store or none" with scenarios {

@@ -58,6 +58,70 @@ test "a power cut keeps all of a commit or none, and a writer finishes what a re
   expect marks() == seen and not Fs.files.has("db/journal")
 }
 
+// Adds a page, and fills that and the listed ones with the mark.
+fn add_and_mark(numbers: [Size], mark: u8) {
+  var pager = open("db", :write)
+  for number in numbers + [pager.allocate(1)] {
+    pager.change_page(number, (edit page) => page.fill(mark))
+  }
+
+  pager.commit()
+}
+
+// A power cut's seed chooses which of the unsynced writes are lost or torn.
+type Stop = kill | power_cut(seed: Int)
+
+// A commit here makes fewer changes to the disk than this.
+const max_steps = 16
+
+// Tries each way of stopping `add_and_mark`, at each step. Returns the disk that's left, and
+// whether the commit had been confirmed.
+fn interrupted_commit(numbers: [Size], mark: u8) -> (FakeDisk, Bool) {
+  steps = each(0..=max_steps)
+  Disk.snapshot_at = steps
+  add_and_mark(numbers, mark)
+  is_confirmed = not Disk.has_snapshot()
+  if steps == max_steps { expect is_confirmed }  // So no step was left out.
+
+  var left = Disk.at_snapshot()
+  left.garbles_torn_writes = true
+  stop = each(Stop.kill, :power_cut(0), :power_cut(1), :power_cut(2))
+  if stop is :power_cut(seed) { left.restart(seed) }
+  (left, is_confirmed)
+}
+
+// Returns the marks that a power cut would leave, if it lost all that isn't synced.
+fn durable_marks() -> List<u8> {
+  var disk = Disk.at_snapshot()
+  disk.restart(0)
+  with Fs, Disk, FileInfo, FileControl = take disk { marks() }
+}
+
+test "a writer that's stopped while it finishes a journal keeps that, and all of its own or none" {
+  grow_and_mark(1)
+  grow_and_mark(1)
+  (first_disk, is_first_confirmed) = interrupted_commit([0, 1], 2)
+  with Fs, Disk, FileInfo, FileControl = take first_disk {
+    // These differ if a kill came before the journal's name was synced.
+    (seen, durable) = (marks(), durable_marks())
+    for state in [seen, durable] {
+      expect state == [2, 2, 1, 1, 2] or (state == [1, 1, 1, 1] and not is_first_confirmed)
+    }
+
+    if not Fs.files.has("db/journal") { return }
+
+    // Page 0 is only in the leftover journal, page 2 only in the new change, and page 1 in both.
+    (second_disk, is_confirmed) = interrupted_commit([1, 2], 3)
+    with Fs, Disk, FileInfo, FileControl = take second_disk {
+      kept = marks()
+      expect kept == [2, 3, 3, 1, 2, 3] or ([seen, durable].has(kept) and not is_confirmed)
+
+      open("db", :write).commit()
+      expect durable_marks() == kept
+    }
+  }
+}
+
 test "a damaged page is reported" {
   grow_and_mark(1)
   offset = each(0, page_size - 1)
