@@ -1,3 +1,4 @@
+import random
 import system { FakeDisk }
 
 with Fs, Disk, FileInfo, FileControl = FakeDisk.new()
@@ -36,6 +37,33 @@ test "words are found in every extent, and not past the end" {
   }
 
   expect reopened.word(:order, 4000) fails Damaged { .. }
+}
+
+type RunSize = Int where 1 <= it <= 1200
+type Runs = List<(Area, RunSize)> where it.size <= 8
+
+test "words read back as in plain lists, before and after each commit" (runs: Runs, seed: u32) {
+  var rng = random.new(seed), model = Map<Area, List<Size>>()
+  for (area, size) in runs {
+    var areas = open("db", :create)
+    expect_words(edit areas, model)
+    added = List.filled_by(size, _ => Size(rng.below(1 << 56)))
+    areas.append_words(area, added)
+    edit expected = model.get_or_insert(area, [])
+    expected.extend(added)
+
+    changed = rng.below(expected.size)
+    areas.set_word(area, changed, size)
+    expected[changed] = size
+    expect_words(edit areas, model)
+    areas.commit()
+  }
+}
+
+fn expect_words(edit areas: Areas, model: Map<Area, List<Size>>) {
+  for area, expected in model {
+    expect List.filled_by(areas.word_count(area), index => areas.word(area, index)) == expected
+  }
 }
 
 test "a file with no signature isn't a store" {

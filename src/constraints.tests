@@ -29,7 +29,11 @@ fn scan(edit store: Records) -> List<Text> {
   List.filled_by(store.movement_count(), index => store.name_at(index + 1))
 }
 
-fn place(order: [Text], name: Text) -> Int { order.find(name) else panic("a movement was lost") }
+fn places(order: [Text]) -> Map<Text, Int> {
+  var found = Map<Text, Int>()
+  for at, name in order { found[name] = at }
+  found
+}
 
 fn add_and_compare(edit store: Records, edit accepted: List<Constraint>, constraint: Constraint) {
   (first, second) = (constraint.first, constraint.second)
@@ -52,12 +56,25 @@ fn add_and_compare(edit store: Records, edit accepted: List<Constraint>, constra
 
   after = scan(edit store)
   expect after.sorted() == before.sorted() and store.link_count() == accepted.size
-  expect accepted.all(known => place(after, known.first) < place(after, known.second))
+  (old_places, new_places) = (places(before), places(after))
+  expect accepted.all(known => new_places[known.first] < new_places[known.second])
   for at, name in after {
-    may_move = outcome is :added(_) and place(before, second) <= at <= place(before, first)
+    may_move = outcome is :added(_) and old_places[second] <= at <= old_places[first]
     expect may_move or before[at] == name
     expect store.position_named(name) == at + 1
   }
+}
+
+fn expect_same_links(edit store: Records, accepted: [Constraint]) {
+  var forward = List<(Text, Text)>(), backward = List<(Text, Text)>()
+  order = scan(edit store)
+  for at, name in order {
+    for second in store.neighbors(at + 1, :forward) { forward.push((name, order[second - 1])) }
+    for first in store.neighbors(at + 1, :backward) { backward.push((order[first - 1], name)) }
+  }
+
+  expected = accepted.map(known => ("{known.first}", "{known.second}")).sorted()
+  expect forward.sorted() == expected and backward.sorted() == expected
 }
 
 test "the store agrees with a plain list, as it grows and is reopened" (seed: u32) {
@@ -73,4 +90,36 @@ test "the store agrees with a plain list, as it grows and is reopened" (seed: u3
 
     store.commit()
   }
+}
+
+// A page holds 511 places in the order, 170 movements or 127 links.
+test "the store agrees with a plain list when its records and lists cross pages" {
+  set_time_limit(120s)
+  var rng = random.new(1), accepted = List<Constraint>()
+  junctions = ["m0", "m50", "m100"]
+  for _ in 0..4 {
+    var store = records.open("db", :create)
+    expect_same_links(edit store, accepted)
+    for _ in 0..150 { _ = store.add_movement("m{store.movement_count()}") }
+    count = store.movement_count()
+    for _ in 0..150 {
+      // The junctions gain links all along, so their lists run through every page of links.
+      (one, other) = ("m{rng.below(count)}", "m{rng.below(count)}")
+      junction = junctions[rng.below(junctions.size)]
+      constraint = match rng.below(3) {
+        0 => Constraint { first: junction, second: other }
+        1 => Constraint { first: one, second: junction }
+        else => Constraint { first: one, second: other }
+      }
+
+      add_and_compare(edit store, edit accepted, constraint)
+    }
+
+    store.commit()
+  }
+
+  var store = records.open("db", :read)
+  expect accepted.size > 3 * 127
+  expect_same_links(edit store, accepted)
+  for known in accepted { expect add(edit store, known) is :already_there }
 }

@@ -1,6 +1,7 @@
 #!/usr/bin/env python3
-"""Runs a large timetable, and the worst case for renumbering, through the built program."""
+"""Runs large timetables, and the worst case for renumbering, through the built program."""
 import os
+import pathlib
 import random
 import subprocess
 
@@ -48,5 +49,76 @@ def reversed_chain(count):
         assert refusal == f"refused: m0 -> {last} would close the loop m0 -> {chain}\n"
 
 
+def scan(store):
+    return [row.split(" ")[1] for row in order(store, "scan").splitlines()]
+
+
+def distance(successors, start, goal):
+    """Returns how many constraints the shortest chain has, or None if there's no chain."""
+    reached, frontier, steps = {start}, {start}, 0
+    while frontier and goal not in frontier:
+        frontier = {after for name in frontier for after in successors[name]} - reached
+        reached |= frontier
+        steps += 1
+    return steps if frontier else None
+
+
+def link_and_compare(store, successors, first, second):
+    """Runs one `link`, and returns how many movements it moved, or None if it was refused."""
+    before, old_file = scan(store), pathlib.Path(store, "pages").read_bytes()
+    steps_back = distance(successors, second, first)
+    heading, *moves = order(
+        store, "link", first, second, exit_code=0 if steps_back is None else 1
+    ).splitlines()
+
+    if steps_back is not None:
+        start, *chain = heading.split(" would close the loop ")[1].split(" -> ")
+        assert (start, chain[0], chain[-1], len(chain)) == (first, second, first, steps_back + 1)
+        assert all(after in successors[name] for name, after in zip(chain, chain[1:]))
+        assert pathlib.Path(store, "pages").read_bytes() == old_file
+        return None
+
+    successors[first].add(second)
+    after = scan(store)
+    positions = {name: position for position, name in enumerate(after, 1)}
+    assert sorted(after) == sorted(before)
+    assert all(positions[name] < positions[later] for name in after for later in successors[name])
+
+    moved = {old: name for old, name in enumerate(before, 1) if positions[name] != old}
+    stretch = range(before.index(second) + 1, before.index(first) + 2)
+    assert all(old in stretch for old in moved)
+    assert sorted(moves) == sorted(
+        f"moved from {old} to {positions[name]}: {name}" for old, name in moved.items()
+    )
+    return len(moved)
+
+
+def growing_timetable(round_count, batch_size):
+    """Alternates loads with single links, so that each command builds on pages from the disk."""
+    rng = random.Random(2)
+    successors, outcomes = {}, []
+    order("growing", "init")
+    for _ in range(round_count):
+        batch = [f"m{len(successors) + at}" for at in range(batch_size)]
+        lines = [f"add {name}" for name in batch]
+        for at, name in enumerate(batch):
+            nearby = batch[at + 1 : at + 50]
+            successors[name] = set(rng.sample(nearby, min(2, len(nearby))))
+            lines += [f"link {name} -> {later}" for later in sorted(successors[name])]
+        before = scan("growing")
+        order("growing", "load", lines=lines)
+        assert scan("growing") == before + batch
+
+        for _ in range(25):
+            pair = rng.sample(list(successors), 2)
+            outcomes.append(link_and_compare("growing", successors, *pair))
+
+    assert None in outcomes and 0 in outcomes and max(filter(None, outcomes)) > 1000
+    link_count = sum(map(len, successors.values()))
+    summary = f"ok: {len(successors):,} movements, {link_count:,} constraints\n"
+    assert order("growing", "check") == summary
+
+
 shuffled_timetable(20_000, 60_000)
+growing_timetable(5, 2_000)
 reversed_chain(3_000)
