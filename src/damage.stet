@@ -13,6 +13,8 @@ pub const checksum_size = 8
 // Returns the contents followed by their checksum. That covers `place` too, so a page that was
 // written to the wrong place is noticed.
 pub fn with_checksum(contents: [u8], place: Size = 0) -> List<u8> {
+  claim verified(result, place) == contents
+
   var bytes = copy contents
   bytes.put_le64(checksum(contents, place))
   bytes

@@ -22,6 +22,15 @@ pub data Journal {
 Journal is Bytes { is_saved = true }
 
 pub fn save(folder: Path, journal: Journal) {
+  // What's saved reads back as this journal.
+  claim before io.save(_, saved, durable) {
+    durable
+      and damage.verified(saved) is some(contents)
+      and bytes.try_decode<Journal>(contents) == journal
+  }
+
+  claim if succeeds { io.save returned _ }
+
   io.save("{folder}/journal", damage.with_checksum(bytes.encode(journal)))
 }
 

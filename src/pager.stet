@@ -19,11 +19,38 @@ pub type Pager {
   committed: Manifest,       // A page that's read from the file has to match this.
   pub readonly had_manifest: Bool,
 }
+  // No page is used unchecked, and none is edited without being marked for the commit.
+  claim every number, slot in @cache {
+    if slot is some(cached) and not cached.is_changed {
+      @committed.checksums.get(number) == damage.checksum(cached.page, number)
+    }
+  }
+
+// What the transaction has made of this page, if it has changed or added it.
+spec fn Pager.changed_page(self, number: Int) -> Page? {
+  if 0 <= number < @cache.size and @cache[number] is some(cached) and cached.is_changed {
+    cached.page
+  } else {
+    none
+  }
+}
 
 // Waits for its turn at the file. If a journal was left behind, its pages start out as this
 // transaction's own changes. So a reader sees them without writing anything, and a writer's commit
 // is also the recovery.
 pub fn open(folder: Path, access: Access) -> Pager {
+  // The next journal replaces a leftover one, so it has to take over every page.
+  claim if succeeds {
+    every journal.load returned leftover {
+      if leftover is some(found) {
+        every number, page in found.pages { result.changed_page(number) == page }
+      }
+    }
+  }
+
+  claim if succeeds { journal.load returned _ }
+  claim before journal.load(_) { io.File.lock(shared: access is :read) returned _ }
+
   if access is :create { create_if_missing(folder) }
   path: Path = "{folder}/pages"
   file = if access is :read { io.open(path) } else { io.open_to_write(path, create: false) }
@@ -33,6 +60,15 @@ pub fn open(folder: Path, access: Access) -> Pager {
   var cache = List<CachedPage?>()
   cache.grow_to(unfinished.old_page_count, none)
   for number, page in unfinished.pages {
+    invariant every slot in cache {
+      if slot is some(cached) { cached.is_changed }
+    }
+
+    invariant every done, contents in unfinished.pages {
+      _rest.has(done)
+        or (done < cache.size and cache[done] is some(cached) and cached.page == contents)
+    }
+
     cache.grow_to(number + 1, none)
     cache[number] = CachedPage { page: Box.of(page), is_changed: true }
   }
@@ -87,10 +123,17 @@ fn count_bare_pages(file: io.File) -> Size {
 pub fn Pager.page_count(self) -> Size { @cache.size }
 
 pub fn Pager.read_page<T: Owned>(edit self, number: Size, look: fn(Page) -> T) -> T {
+  claim every other: Size { @changed_page(other) == (old self).changed_page(other) }
+
   look(@cached(number).page)
 }
 
 pub fn Pager.change_page(edit self, number: Size, change: fn(edit Page)) {
+  claim if succeeds { @changed_page(number) is not none }
+  claim every other: Size {
+    other == number or @changed_page(other) == (old self).changed_page(other)
+  }
+
   edit cached = @cached(number)
   cached.is_changed = true
   change(edit cached.page)
@@ -128,6 +171,9 @@ fn load_page(file: io.File, committed: Manifest, number: Size) -> Box<Page> {
 
 // Adds pages of zeros at the end, and returns the number of the first.
 pub fn Pager.allocate(edit self, count: Size) -> Size {
+  claim every number in result..result + count { @changed_page(number) is not none }
+  claim every other in 0..old @cache.size { @changed_page(other) == (old self).changed_page(other) }
+
   first = @cache.size
   @cache.grow_by(count, CachedPage { page: Box.of([0; page_capacity]), is_changed: true })
   first
@@ -140,6 +186,39 @@ pub fn Pager.commit(take self) {
   claim before io.File.write_at(_, _, _) { io.save returned _ and not io.File.sync called }
   claim before io.remove(_, _) { io.File.sync returned _ }
 
+  // The journal has exactly the changed pages, and nothing is written or cut that it doesn't give.
+  claim before journal.save(_, change) {
+    change.old_page_count == @old_page_count
+      and change.manifest == @next_manifest()
+      and every number: Size { change.pages.get(number) == @changed_page(number) }
+  }
+
+  claim before io.File.write_at(_, at, written) {
+    last journal.save(_, change) returned _ and is_in_journal(change, at, written)
+  }
+
+  claim before io.File.resize(_, size) {
+    size == @old_page_count * page_size and not io.File.write_at called
+  }
+
+  // The harm that must never happen: a change is confirmed, or its journal is removed, with one of
+  // its pages unsaved.
+  claim before io.File.sync(_) {
+    every number: Size {
+      if @changed_page(number) is some(page) { was_written(number, page) }
+    }
+  }
+
+  claim before io.File.sync(_) {
+    last journal.save(_, change) returned _
+      and last io.File.write_at(_, at, written) returned _
+      and is_manifest_write(change, at, written)
+  }
+
+  claim if succeeds {
+    io.File.sync returned _ or every number: Size { @changed_page(number) is none }
+  }
+
   pages = @changed_pages()
   if pages.is_empty() { return }
   next = @next_manifest()
@@ -150,6 +229,10 @@ pub fn Pager.commit(take self) {
   // adding, until those are cut off.
   @file.resize(change.old_page_count * page_size)
   for number, page in change.pages {
+    invariant every done, contents in change.pages {
+      _rest.has(done) or was_written(done, contents)
+    }
+
     @file.write_at(number * page_size, damage.with_checksum(page, number))
   }
 
@@ -158,7 +241,29 @@ pub fn Pager.commit(take self) {
   journal.remove(@folder)
 }
 
+// The bytes go to this page's place, and read back as its contents.
+spec fn is_page_write(number: Size, page: Page, at: Int, written: [u8]) -> Bool {
+  at == number * page_size and damage.verified(written, number) == page
+}
+
+spec fn is_manifest_write(change: Journal, at: Int, written: [u8]) -> Bool {
+  change.manifest is some(next)
+    and at == next.checksums.size * page_size
+    and written == manifest.encode(next)
+}
+
+spec fn is_in_journal(change: Journal, at: Int, written: [u8]) -> Bool {
+  is_manifest_write(change, at, written)
+    or any number, page in change.pages { is_page_write(number, page, at, written) }
+}
+
+spec fn was_written(number: Size, page: Page) -> Bool {
+  any io.File.write_at(_, at, written) returned _ { is_page_write(number, page, at, written) }
+}
+
 fn Pager.changed_pages(self) -> Map<Size, Page> {
+  claim every number: Size { result.get(number) == @changed_page(number) }
+
   var pages = Map<Size, Page>()
   for number, slot in @cache {
     if slot is some(cached) and cached.is_changed { pages[number] = cached.page }
@@ -168,11 +273,20 @@ fn Pager.changed_pages(self) -> Map<Size, Page> {
 }
 
 fn Pager.next_manifest(self) -> Manifest {
-  var checksums = copy @committed.checksums
-  checksums.grow_to(@cache.size, 0)
+  claim result.checksums.size == @cache.size
+  claim every number, listed in result.checksums {
+    match @changed_page(number) {
+      some(page) => listed == damage.checksum(page, number)
+      none => @committed.checksums.get(number) == listed
+    }
+  }
+
+  var checksums = List<u64>()
   for number, slot in @cache {
     if slot is some(cached) and cached.is_changed {
-      checksums[number] = damage.checksum(cached.page, number)
+      checksums.push(damage.checksum(cached.page, number))
+    } else {
+      checksums.push(@committed.checksums[number])
     }
   }
 
