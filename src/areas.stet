@@ -28,7 +28,30 @@ data Layout { areas: List<Allocation> } where areas.size == Area.all.size
 
 Layout is Bytes { is_saved = true }
 
-pub type Areas { pages: Pager, layout: Layout, has_new_layout: Bool }
+// Proofs can't see into the file. So `supposed` stands for the words that it holds, and follows
+// each write, and `reads_agree` says that every word so far has been read as that has it. Claims
+// are proved for any `supposed`, which includes the true one, so it doesn't matter that it starts
+// empty. That the pages do behave like this is only tested.
+pub type Areas {
+  pages: Pager,
+  layout: Layout,
+  has_new_layout: Bool,
+  supposed: ProofOnly<SpecMap<(Area, Int), Size>> = proof_only(SpecMap()),
+  pub readonly reads_agree: ProofOnly<Bool> = proof_only(true),
+}
+
+// The words in all of the areas at one moment.
+pub spec type Words { values: SpecMap<(Area, Int), Size>, layout: Layout }
+
+pub spec fn Words.at(self, area: Area, index: Int) -> Size { @values.get((area, index)) else 0 }
+
+pub spec fn Words.count(self, area: Area) -> Size { @layout.areas[Int(area)].size / word_size }
+
+pub spec fn Areas.words(self) -> Words { Words { values: @supposed, layout: @layout } }
+
+pub spec fn Areas.has_only_read_since(self, earlier: Areas) -> Bool {
+  identical(@words(), earlier.words()) and (earlier.reads_agree or not @reads_agree)
+}
 
 pub fn open(folder: Path, access: Access) -> Areas {
   var pages = pager.open(folder, access)
@@ -73,9 +96,17 @@ pub fn Areas.verify_pages(edit self) { @pages.verify_pages() }
 pub fn Areas.word_count(self, area: Area) -> Size { @layout.areas[Int(area)].size / word_size }
 
 pub fn Areas.word(edit self, area: Area, index: Int) -> Size {
+  claim @has_only_read_since(old self)
+  claim if succeeds and @reads_agree {
+    0 <= index < @words().count(area) and result == @words().at(area, index)
+  }
+
   (number, at) = @locate(area, index * word_size)
-  word = @pages.read_page(number, page => page.load_le64(at))
-  Size.of(word) else fail Damaged { what: "page {number} has a number that's too large" }
+  word = Size.of(@pages.read_page(number, page => page.load_le64(at)))
+    else fail Damaged { what: "page {number} has a number that's too large" }
+  @reads_agree =
+    proof_only(@reads_agree and index < @words().count(area) and word == @words().at(area, index))
+  word
 }
 
 pub fn Areas.set_word(edit self, area: Area, index: Size, word: Size) {
@@ -89,6 +120,8 @@ pub fn Areas.append_words(edit self, area: Area, words: [Size]) {
 }
 
 pub fn Areas.bytes_at(edit self, area: Area, start: Size, size: Size) -> List<u8> {
+  claim @has_only_read_since(old self)
+
   var found = List<u8>()
   while found.size < size {
     (number, at) = @locate(area, start + found.size)

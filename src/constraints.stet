@@ -1,9 +1,11 @@
 // Adds constraints to the stored records, and answers questions about them, by movements' names.
-import ./graph { Link, Position }
+import ./graph { Link, Position, is_chain }
+import ./model
 import ./names { Name }
-import ./ordering
+import ./ordering { Decision, has_no_chain }
 import ./records { Records }
 import ./renumber { Moves }
+import ./search { answers_agree_with }
 
 pub data Constraint { first: Name, second: Name }
 
@@ -22,12 +24,11 @@ Chain is Shown {
 pub type Outcome = added(Moves) | already_there | refused(Chain)
 
 pub fn add(edit records: Records, constraint: Constraint) -> Outcome {
-  first = records.movement_named(constraint.first)
-  second = records.movement_named(constraint.second)
+  link = look_up(edit records, constraint)
+  (first, second) = (records.movement_at(link.first), records.movement_at(link.second))
   if records.has_link(first, second) { return :already_there }
 
-  link = Link { first: records.position_of(first), second: records.position_of(second) }
-  match ordering.decide(link, (position, direction) => records.neighbors(position, direction)) {
+  match decide(edit records, link) {
     :refuse(chain) => :refused(chain_at(edit records, [link.first] + chain))
     :accept(moves) => {
       records.renumber(moves)
@@ -39,22 +40,82 @@ pub fn add(edit records: Records, constraint: Constraint) -> Outcome {
 
 // Returns a shortest chain of stored constraints that implies this one.
 pub fn forcing_chain(edit records: Records, constraint: Constraint) -> Chain? {
-  first = records.position_named(constraint.first)
-  second = records.position_named(constraint.second)
-  found = ordering.forcing_chain(first, second, (at, direction) => records.neighbors(at, direction))
+  claim before find_chain(_, link) { was_looked_up(constraint, link) }
+  claim if succeeds {
+    last find_chain returned found and (found is none) == (result is none)
+  }
+
+  link = look_up(edit records, constraint)
+  found = find_chain(edit records, link)
   chain_at(edit records, try found)
 }
 
 // Returns the loop for which `add` would refuse this constraint.
 pub fn closed_loop(edit records: Records, constraint: Constraint) -> Chain? {
-  first = records.position_named(constraint.first)
-  link = Link { first, second: records.position_named(constraint.second) }
-  match ordering.decide(link, (position, direction) => records.neighbors(position, direction)) {
+  claim before decide(_, link) { was_looked_up(constraint, link) }
+  claim if succeeds {
+    last decide returned decision and (decision is :accept(_)) == (result is none)
+  }
+
+  link = look_up(edit records, constraint)
+  match decide(edit records, link) {
     :refuse(chain) => chain_at(edit records, [link.first] + chain)
     :accept(_) => none
   }
 }
 
+fn look_up(edit records: Records, constraint: Constraint) -> Link {
+  first = records.position_named(constraint.first)
+  Link { first, second: records.position_named(constraint.second) }
+}
+
+// The link has the positions that were found for the constraint's names, the right way round.
+spec fn was_looked_up(constraint: Constraint, link: Link) -> Bool {
+  was_found(constraint.first, link.first) and was_found(constraint.second, link.second)
+}
+
+spec fn was_found(name: Name, position: Position) -> Bool {
+  any Records.position_named(_, asked) returned found { asked == name and found == position }
+}
+
+// This and `find_chain` carry the algorithm's claims over to the links that are really stored.
+fn decide(edit records: Records, link: Link) -> Decision {
+  spec stored = (old records).model()
+  claim records.has_only_read_since(old records)
+  claim if succeeds and records.reads_agree() and stored.is_sound() {
+    match result {
+      :refuse(chain) => is_chain(stored.links(), chain, link.second, link.first)
+      :accept(moves) => link.first != link.second
+        and has_no_chain(stored.links(), link.second, link.first)
+        and ordering.stays_in_stretch(moves, link)
+        and ordering.gives_valid_order(moves, stored.links() + [link])
+    }
+  }
+
+  proof model.links_point_forward(stored)
+  decision = ordering.decide(link, (position, direction) => records.neighbors(position, direction))
+  prove if records.reads_agree() and stored.is_sound() { answers_agree_with(stored.links()) }
+  decision
+}
+
+fn find_chain(edit records: Records, link: Link) -> List<Position>? {
+  spec stored = (old records).model()
+  claim if succeeds and records.reads_agree() and stored.is_sound() {
+    match result {
+      some(chain) => chain.size > 1 and is_chain(stored.links(), chain, link.first, link.second)
+      none => has_no_chain(stored.links(), link.first, link.second)
+    }
+  }
+
+  proof model.links_point_forward(stored)
+  Link { first, second } = link
+  found = ordering.forcing_chain(first, second, (at, direction) => records.neighbors(at, direction))
+  prove if records.reads_agree() and stored.is_sound() { answers_agree_with(stored.links()) }
+  found
+}
+
 fn chain_at(edit records: Records, positions: [Position]) -> Chain {
+  claim records.has_only_read_since(old records)
+
   Chain { movements: positions.map(position => records.name_at(position)) }
 }

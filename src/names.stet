@@ -32,6 +32,8 @@ pub fn is_name(text: Str) -> Bool {
 }
 
 pub fn name_of(edit areas: Areas, id: Id) -> Text {
+  claim areas.has_only_read_since(old areas)
+
   index = Int(id)
   start = if index == 0 { 0 } else { areas.word(:name_ends, index - 1) }
   size = Size.of(areas.word(:name_ends, index) - start)
@@ -40,6 +42,8 @@ pub fn name_of(edit areas: Areas, id: Id) -> Text {
 }
 
 pub fn find(edit areas: Areas, name: Str) -> Id? {
+  claim areas.has_only_read_since(old areas)
+
   hash = hash_of(name)
   count = slot_count(areas)
   for probe in 0..count {

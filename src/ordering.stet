@@ -11,7 +11,7 @@ part proofs/ordering
 pub type Decision = accept(Moves) | refuse(chain: List<Position>)
 
 // After the moves, no two movements share a position, and every link points forward.
-spec fn gives_valid_order(moves: Moves, links: [Link]) -> Bool {
+pub spec fn gives_valid_order(moves: Moves, links: [Link]) -> Bool {
   (every a: Position {
     every b: Position { a == b or moved(moves, a) != moved(moves, b) }
   }) and every link in links { moved(moves, link.first) < moved(moves, link.second) }
@@ -19,7 +19,7 @@ spec fn gives_valid_order(moves: Moves, links: [Link]) -> Bool {
 
 // A movement in the link's stretch stays in it, and any other keeps its position. A link that
 // already points forward has no stretch.
-spec fn stays_in_stretch(moves: Moves, link: Link) -> Bool {
+pub spec fn stays_in_stretch(moves: Moves, link: Link) -> Bool {
   every position: Position {
     if link.second <= position <= link.first {
       link.second <= moved(moves, position) <= link.first
@@ -95,7 +95,7 @@ fn in_order(found: Search) -> List<Position> {
   found.reached.sorted()
 }
 
-spec fn has_no_chain(links: [Link], from: Position, to: Position) -> Bool {
+pub spec fn has_no_chain(links: [Link], from: Position, to: Position) -> Bool {
   every chain: List<Position> { not (chain.size > 1 and is_chain(links, chain, from, to)) }
 }
 

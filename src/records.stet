@@ -9,9 +9,11 @@
 import ./areas { Areas }
 import ./damage { Damaged }
 import ./graph { Direction, Position }
+import ./model { Model }
 import ./names { Id, Name }
 import ./pager { Access }
 import ./renumber { Moves }
+import ./search
 
 type LinkNumber = Size
 
@@ -29,6 +31,15 @@ UnknownMovement is Shown {
 }
 
 pub type Records { areas: Areas }
+
+pub spec fn Records.model(self) -> Model { Model { words: @areas.words() } }
+
+// Every word has been read as the model has it. Claims about the records all suppose this.
+pub spec fn Records.reads_agree(self) -> Bool { @areas.reads_agree }
+
+pub spec fn Records.has_only_read_since(self, earlier: Records) -> Bool {
+  @areas.has_only_read_since(earlier.areas)
+}
 
 pub fn open(folder: Path, access: Access) -> Records {
   Records { areas: areas.open(folder, access) }
@@ -97,8 +108,25 @@ pub fn Records.add_link(edit self, first: Id, second: Id) {
 // The link would be in both movements' lists, so this walks them together and stops with the
 // shorter. Otherwise each link from a busy junction would cost as much as all of its others.
 pub fn Records.has_link(edit self, first: Id, second: Id) -> Bool {
+  spec stored = (old self).model()
+  claim @has_only_read_since(old self)
+  claim if succeeds and @reads_agree() and stored.is_sound() {
+    result == stored.has_link(Int(first), Int(second))
+  }
+
   var forward = @newest_link(first, :forward), backward = @newest_link(second, :backward)
   while forward != no_link and backward != no_link {
+    invariant @has_only_read_since(old self)
+    invariant if @reads_agree() and stored.is_sound() {
+      forward <= stored.link_count()
+        and backward <= stored.link_count()
+        and (forward == no_link or stored.first(forward) == Int(first))
+        and (backward == no_link or stored.second(backward) == Int(second))
+        and every link in min(forward, backward) + 1..=stored.link_count() {
+          stored.first(link) != Int(first) or stored.second(link) != Int(second)
+        }
+    }
+
     from_first = @follow(forward, :forward)
     from_second = @follow(backward, :backward)
     if from_first.neighbor == second or from_second.neighbor == first { return true }
@@ -110,22 +138,55 @@ pub fn Records.has_link(edit self, first: Id, second: Id) -> Bool {
 
 // Returns the positions of the movements that are linked to the one at this position.
 pub fn Records.neighbors(edit self, position: Position, direction: Direction) -> List<Position> {
+  spec stored = (old self).model()
+  claim @has_only_read_since(old self)
+  claim if succeeds and @reads_agree() and stored.is_sound() {
+    search.lists_neighbors(stored.links(), position, direction, result)
+  }
+
+  proof model.every_position_is_taken(stored)
   id = @movement_at(position)
   var found = List<Position>(), link = @newest_link(id, direction)
   while link != no_link {
+    invariant @has_only_read_since(old self)
+    invariant if @reads_agree() and stored.is_sound() {
+      link <= stored.link_count() and (link == no_link or stored.source(link, direction) == Int(id))
+    }
+
+    invariant if @reads_agree() and stored.is_sound() {
+      every other: Position {
+        found.has(other) == any done in link + 1..=stored.link_count() {
+          stored.source(done, direction) == Int(id)
+            and stored.position(stored.target(done, direction)) == other
+        }
+      }
+    }
+
     step = @follow(link, direction)
     found.push(@position_of(step.neighbor))
     link = step.next
   }
 
+  proof model.steps_are_links(stored, position, direction)
   found
 }
 
 fn Records.newest_link(edit self, id: Id, direction: Direction) -> LinkNumber {
+  claim @has_only_read_since(old self)
+  claim if succeeds and @reads_agree() and @model().has_whole_records() {
+    Int(id) < @model().movement_count() and result == @model().newest_link(Int(id), direction)
+  }
+
   @areas.word(:movements, newest_link_word(id, direction))
 }
 
 fn Records.follow(edit self, link: LinkNumber, direction: Direction) -> Step {
+  claim @has_only_read_since(old self)
+  claim if succeeds and @reads_agree() {
+    Int(result.neighbor) == @model().target(link, direction)
+      and result.next == @model().older_link(link, direction)
+  }
+
   word = (link - 1) * link_words + 2 * Int(direction)
   next = @areas.word(:links, word + 1)
 

@@ -34,6 +34,7 @@ pub spec fn lists_neighbors(
   direction: Direction,
   found: [Position],
 ) -> Bool {
+  opaque
   every other: Position {
     found.has(other) == is_step(links, position, other, direction)
   }

@@ -1,0 +1,107 @@
+// What the records' words mean, and what makes a store sound. This is only for claims, so it spells
+// out the layout again, and shares no helper with the code that it judges.
+import ./areas { Words }
+import ./graph { Direction, Link, Position }
+
+part proofs/model
+
+// The algorithm's claims are about a List of the links, which holds no more. They'd fill 9 PB.
+pub const max_links = 1 << 48
+
+pub spec data Model { words: Words }
+
+pub spec fn Model.movement_count(self) -> Size { @words.count(:order) }
+
+pub spec fn Model.link_count(self) -> Size { @words.count(:links) / 4 }
+
+pub spec fn Model.position(self, id: Int) -> Position { @words.at(:movements, 3 * id) }
+
+pub spec fn Model.movement_at(self, position: Int) -> Size { @words.at(:order, position - 1) }
+
+// The ids of a link's movements. `first` has to come before `second`.
+pub spec fn Model.first(self, link: Int) -> Size { @words.at(:links, 4 * link - 2) }
+
+pub spec fn Model.second(self, link: Int) -> Size { @words.at(:links, 4 * link - 4) }
+
+pub spec fn Model.has_link(self, first: Int, second: Int) -> Bool {
+  any link in 1..=@link_count() { @first(link) == first and @second(link) == second }
+}
+
+pub spec fn Model.link_between(self, first: Int, second: Int) -> Link {
+  Link { first: @position(first), second: @position(second) }
+}
+
+// Every stored constraint, by the positions that its movements now have.
+pub spec fn Model.links(self) -> List<Link> {
+  opaque
+  range_list(1, @link_count() + 1).map(link => @link_between(@first(link), @second(link)))
+}
+
+// The movement whose list has this link, in this direction.
+pub spec fn Model.source(self, link: Int, direction: Direction) -> Size {
+  if direction is :forward { @first(link) } else { @second(link) }
+}
+
+pub spec fn Model.target(self, link: Int, direction: Direction) -> Size {
+  if direction is :forward { @second(link) } else { @first(link) }
+}
+
+pub spec fn Model.newest_link(self, id: Int, direction: Direction) -> Size {
+  @words.at(:movements, if direction is :forward { 3 * id + 1 } else { 3 * id + 2 })
+}
+
+pub spec fn Model.older_link(self, link: Int, direction: Direction) -> Size {
+  @words.at(:links, if direction is :forward { 4 * link - 3 } else { 4 * link - 1 })
+}
+
+// `found` is the movement's newest link that's older than `limit`, or 0 if there's none.
+pub spec fn Model.is_newest_before(
+  self,
+  found: Int,
+  limit: Int,
+  id: Int,
+  direction: Direction,
+) -> Bool {
+  found < limit
+    and (found == 0 or @source(found, direction) == id)
+    and every link in found + 1..limit { @source(link, direction) != id }
+}
+
+// Each movement's two lists run through all of its links, and no others.
+pub spec fn Model.has_complete_lists(self) -> Bool {
+  every direction: Direction {
+    (every id in 0..@movement_count() {
+      @is_newest_before(@newest_link(id, direction), @link_count() + 1, id, direction)
+    })
+      and every link in 1..=@link_count() {
+        @is_newest_before(@older_link(link, direction), link, @source(link, direction), direction)
+      }
+  }
+}
+
+// Each movement has a position from 1 to their number, and is the one that the order lists there.
+pub spec fn Model.has_distinct_positions(self) -> Bool {
+  every id in 0..@movement_count() {
+    1 <= @position(id) <= @movement_count() and @movement_at(@position(id)) == id
+  }
+}
+
+pub spec fn Model.respects_links(self) -> Bool {
+  every link in 1..=@link_count() { @position(@first(link)) < @position(@second(link)) }
+}
+
+// Every record is whole, and every link joins movements that exist.
+pub spec fn Model.has_whole_records(self) -> Bool {
+  @words.count(:movements) == 3 * @movement_count()
+    and @words.count(:name_ends) == @movement_count()
+    and @words.count(:links) == 4 * @link_count()
+    and @link_count() <= max_links
+    and every link in 1..=@link_count() {
+      @first(link) < @movement_count() and @second(link) < @movement_count()
+    }
+}
+
+pub spec fn Model.is_sound(self) -> Bool {
+  opaque
+  @has_whole_records() and @has_complete_lists() and @has_distinct_positions() and @respects_links()
+}
