@@ -47,10 +47,22 @@ pub spec fn Words.at(self, area: Area, index: Int) -> Size { @values.get((area, 
 
 pub spec fn Words.count(self, area: Area) -> Size { @layout.areas[Int(area)].size / word_size }
 
+pub spec fn Words.has_same(self, area: Area, other: Words) -> Bool {
+  @count(area) == other.count(area)
+    and every index: Size { @at(area, index) == other.at(area, index) }
+}
+
 pub spec fn Areas.words(self) -> Words { Words { values: @supposed, layout: @layout } }
 
 pub spec fn Areas.has_only_read_since(self, earlier: Areas) -> Bool {
   identical(@words(), earlier.words()) and (earlier.reads_agree or not @reads_agree)
+}
+
+// No other area has been written or has grown.
+pub spec fn Areas.has_only_changed(self, changed: [Area], earlier: Areas) -> Bool {
+  (earlier.reads_agree or not @reads_agree) and every area: Area {
+    changed.has(area) or @words().has_same(area, earlier.words())
+  }
 }
 
 pub fn open(folder: Path, access: Access) -> Areas {
@@ -110,11 +122,28 @@ pub fn Areas.word(edit self, area: Area, index: Int) -> Size {
 }
 
 pub fn Areas.set_word(edit self, area: Area, index: Size, word: Size) {
+  spec before = (old self).words()
+  claim @has_only_changed([area], old self) and @words().count(area) == before.count(area)
+  claim if succeeds {
+    every at: Size {
+      @words().at(area, at) == if at == index { word } else { before.at(area, at) }
+    }
+  }
+
   (number, at) = @locate(area, index * word_size)
   @pages.change_page(number, (edit page) => page.store_le64(at, u64(word)))
+  @supposed = proof_only(@supposed.with_entry((area, Int(index)), word))
 }
 
 pub fn Areas.append_words(edit self, area: Area, words: [Size]) {
+  spec before = (old self).words()
+  spec count = before.count(area)
+  claim @has_only_changed([area], old self) and @words().count(area) == count + words.size
+  claim every at in 0..count { @words().at(area, at) == before.at(area, at) }
+  claim if succeeds {
+    every at, word in words { @words().at(area, count + at) == word }
+  }
+
   first = @grow(area, words.size * word_size) / word_size
   for index, word in words { @set_word(area, first + index, word) }
 }
@@ -133,6 +162,8 @@ pub fn Areas.bytes_at(edit self, area: Area, start: Size, size: Size) -> List<u8
 
 // Returns where the bytes start.
 pub fn Areas.append_bytes(edit self, area: Area, added: [u8]) -> Size {
+  claim @has_only_changed([area], old self)
+
   start = @grow(area, added.size)
   var done = 0
   while done < added.size {

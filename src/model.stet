@@ -105,3 +105,14 @@ pub spec fn Model.is_sound(self) -> Bool {
   opaque
   @has_whole_records() and @has_complete_lists() and @has_distinct_positions() and @respects_links()
 }
+
+// The earlier store's links are all still here, between the same movements.
+pub spec fn Model.keeps_links_of(self, earlier: Model) -> Bool {
+  every link in 1..=earlier.link_count() {
+    @first(link) == earlier.first(link) and @second(link) == earlier.second(link)
+  }
+}
+
+pub spec fn Model.keeps_positions_of(self, earlier: Model) -> Bool {
+  every id in 0..earlier.movement_count() { @position(id) == earlier.position(id) }
+}

@@ -56,6 +56,12 @@ pub fn find(edit areas: Areas, name: Str) -> Id? {
 
 // Gives the next id to a name that `find` didn't find.
 pub fn add(edit areas: Areas, name: Name) -> Id {
+  spec count = (old areas).words().count(:name_ends)
+  claim areas.has_only_changed([:names, :name_ends, :name_index], old areas)
+  claim if succeeds {
+    Int(result) == count and areas.words().count(:name_ends) == count + 1
+  }
+
   index = areas.word_count(:name_ends)
   start = areas.append_bytes(:names, name)
   areas.append_words(:name_ends, [start + name.size])
@@ -65,6 +71,8 @@ pub fn add(edit areas: Areas, name: Name) -> Id {
 }
 
 fn grow_index(edit areas: Areas) {
+  claim areas.has_only_changed([:name_index], old areas)
+
   count = slot_count(areas)
   var filled = List<Slot>()
   for index in 0..count {
@@ -77,6 +85,8 @@ fn grow_index(edit areas: Areas) {
 }
 
 fn insert(edit areas: Areas, slot: Slot) {
+  claim areas.has_only_changed([:name_index], old areas)
+
   count = slot_count(areas)
   for probe in 0..count {
     index = (slot.hash + probe) % count

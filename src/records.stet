@@ -53,10 +53,24 @@ pub fn Records.movement_count(self) -> Size { @areas.word_count(:order) }
 
 // Puts a new movement last. One that's already there stays where it is.
 pub fn Records.add_movement(edit self, name: Name) -> Id {
+  spec before = (old self).model()
+  claim (old self).reads_agree() or not @reads_agree()
+  claim if succeeds and before.is_sound() {
+    @model().is_sound()
+      and @model().keeps_positions_of(before)
+      and @model().keeps_links_of(before)
+      and @model().link_count() == before.link_count()
+      and @model().movement_count() >= before.movement_count()
+  }
+
   if names.find(edit @areas, name) is some(existing) { return existing }
   id = names.add(edit @areas, name)
   @areas.append_words(:order, [Int(id)])
   @areas.append_words(:movements, [@movement_count(), no_link, no_link])
+  prove if before.is_sound() { @model().is_sound() } by {
+    model.new_movement_is_sound(before, @model())
+  }
+
   id
 }
 
@@ -98,11 +112,32 @@ pub fn Records.renumber(edit self, moves: Moves) {
 pub fn Records.link_count(self) -> Size { @areas.word_count(:links) / link_words }
 
 pub fn Records.add_link(edit self, first: Id, second: Id) {
+  require @link_count() < model.max_links
+  spec before = (old self).model()
+  claim (old self).reads_agree() or not @reads_agree()
+  claim if succeeds and @reads_agree() and before.is_sound() {
+    @model().link_count() == before.link_count() + 1
+      and @model().first(before.link_count() + 1) == Int(first)
+      and @model().second(before.link_count() + 1) == Int(second)
+      and @model().keeps_links_of(before)
+      and @model().keeps_positions_of(before)
+      and @model().movement_count() == before.movement_count()
+  }
+
+  claim if succeeds and @reads_agree() and before.is_sound() {
+    if before.position(Int(first)) < before.position(Int(second)) { @model().is_sound() }
+  }
+
   older_forward = @newest_link(first, :forward)
   older_backward = @newest_link(second, :backward)
   @areas.append_words(:links, [Int(second), older_forward, Int(first), older_backward])
   @areas.set_word(:movements, newest_link_word(first, :forward), @link_count())
   @areas.set_word(:movements, newest_link_word(second, :backward), @link_count())
+  proof if @reads_agree()
+      and before.is_sound()
+      and before.position(Int(first)) < before.position(Int(second)) {
+    model.new_link_is_sound(before, @model())
+  }
 }
 
 // The link would be in both movements' lists, so this walks them together and stops with the

@@ -35,3 +35,71 @@ pub proof fn links_point_forward(model: Model) {
     graph.all_point_forward(model.links()) and model.links().size <= max_links
   }
 }
+
+// The earlier store's links still lead on to the same older ones.
+pub spec fn keeps_older_links(after: Model, before: Model) -> Bool {
+  every direction: Direction {
+    every link in 1..=before.link_count() {
+      after.older_link(link, direction) == before.older_link(link, direction)
+        and after.source(link, direction) == before.source(link, direction)
+    }
+  }
+}
+
+pub spec fn keeps_newest_links(after: Model, before: Model) -> Bool {
+  every direction: Direction {
+    every id in 0..before.movement_count() {
+      after.newest_link(id, direction) == before.newest_link(id, direction)
+    }
+  }
+}
+
+pub proof fn new_movement_is_sound(before: Model, after: Model) {
+  spec id = before.movement_count()
+
+  require before.is_sound() and after.has_whole_records()
+  require after.movement_count() == id + 1 and after.link_count() == before.link_count()
+  require after.keeps_positions_of(before) and after.keeps_links_of(before)
+  require keeps_older_links(after, before) and keeps_newest_links(after, before)
+  require every position in 1..=id { after.movement_at(position) == before.movement_at(position) }
+  require after.position(id) == id + 1 and after.movement_at(id + 1) == id
+  require after.newest_link(id, :forward) == 0 and after.newest_link(id, :backward) == 0
+
+  claim after.is_sound()
+
+  prove after.has_distinct_positions()
+  prove after.respects_links()
+  prove after.has_complete_lists()
+}
+
+// The new link goes at the head of its two movements' lists.
+pub proof fn new_link_is_sound(before: Model, after: Model) {
+  spec added = before.link_count() + 1
+
+  require before.is_sound() and after.has_whole_records()
+  require after.movement_count() == before.movement_count() and after.link_count() == added
+  require after.keeps_positions_of(before) and after.words.has_same(:order, before.words)
+  require after.keeps_links_of(before) and keeps_older_links(after, before)
+  require after.position(after.first(added)) < after.position(after.second(added))
+  require every direction: Direction {
+    after.older_link(added, direction)
+      == before.newest_link(after.source(added, direction), direction)
+  }
+
+  require every direction: Direction {
+    every id in 0..before.movement_count() {
+      after.newest_link(id, direction)
+        == if id == after.source(added, direction) {
+          added
+        } else {
+          before.newest_link(id, direction)
+        }
+    }
+  }
+
+  claim after.is_sound()
+
+  prove after.has_distinct_positions()
+  prove after.respects_links()
+  prove after.has_complete_lists()
+}
