@@ -3,6 +3,7 @@ import ./graph { Link, Position, is_chain }
 import ./model
 import ./names { Name }
 import ./ordering { Decision, has_no_chain }
+import ./pager
 import ./records { Records }
 import ./renumber { Moves }
 import ./search { answers_agree_with }
@@ -24,13 +25,60 @@ Chain is Shown {
 pub type Outcome = added(Moves) | already_there | refused(Chain)
 
 pub fn add(edit records: Records, constraint: Constraint) -> Outcome {
+  claim before insert(_, link) { was_looked_up(constraint, link) }
+  claim if succeeds { last insert returned outcome and identical(outcome, result) }
+  claim insert.calls.size <= 1
+  claim never uses pager.Pager.change_page except [insert]
+
   link = look_up(edit records, constraint)
+  insert(edit records, link)
+}
+
+fn insert(edit records: Records, link: Link) -> Outcome {
+  spec before = (old records).model()
+  claim (old records).reads_agree() or not records.reads_agree()
+
+  // A refusal or a repeat changes nothing.
+  claim if succeeds and result is not :added(_) { records.has_only_read_since(old records) }
+
+  // Otherwise just these moves are made, and just this link is added, the right way round.
+  claim if succeeds and records.reads_agree() and before.is_sound() and result is :added(moves) {
+    ordering.stays_in_stretch(moves, link)
+      and records.model().has_applied(moves, before)
+      and records.model()
+        .has_added_link(before.movement_at(link.first), before.movement_at(link.second), before)
+  }
+
+  claim if succeeds and records.reads_agree() and before.is_sound() {
+    (result is :already_there)
+      == before.has_link(before.movement_at(link.first), before.movement_at(link.second))
+  }
+
+  claim if succeeds
+      and records.reads_agree()
+      and before.is_sound()
+      and result is not :already_there {
+    (result is :added(_))
+      == (link.first != link.second and has_no_chain(before.links(), link.second, link.first))
+  }
+
+  // The harm that must never happen: two movements share a position, or the order breaks a
+  // constraint.
+  claim if succeeds and records.reads_agree() and before.is_sound() { records.model().is_sound() }
+
+  proof model.every_position_is_taken(before)
   (first, second) = (records.movement_at(link.first), records.movement_at(link.second))
   if records.has_link(first, second) { return :already_there }
 
   match decide(edit records, link) {
     :refuse(chain) => :refused(chain_at(edit records, [link.first] + chain))
     :accept(moves) => {
+      proof if records.reads_agree() and before.is_sound() {
+        prove 1 <= link.first <= before.movement_count()
+          and 1 <= link.second <= before.movement_count()
+        model.accepted_moves_are_allowed(before, link, moves)
+      }
+
       records.renumber(moves)
       records.add_link(first, second)
       :added(moves)
@@ -78,12 +126,13 @@ spec fn was_found(name: Name, position: Position) -> Bool {
   any Records.position_named(_, asked) returned found { asked == name and found == position }
 }
 
-// This and `find_chain` carry the algorithm's claims over to the links that are really stored.
+// This and `find_chain` carry the algorithm's claims over to the links that are really stored. The
+// claim has to mention the answers that it rests on, or `insert`'s proof couldn't use it.
 fn decide(edit records: Records, link: Link) -> Decision {
   spec stored = (old records).model()
   claim records.has_only_read_since(old records)
   claim if succeeds and records.reads_agree() and stored.is_sound() {
-    match result {
+    answers_agree_with(stored.links()) and match result {
       :refuse(chain) => is_chain(stored.links(), chain, link.second, link.first)
       :accept(moves) => link.first != link.second
         and has_no_chain(stored.links(), link.second, link.first)

@@ -2,6 +2,8 @@
 // out the layout again, and shares no helper with the code that it judges.
 import ./areas { Words }
 import ./graph { Direction, Link, Position }
+import ./ordering
+import ./renumber { Moves, moved }
 
 part proofs/model
 
@@ -113,6 +115,25 @@ pub spec fn Model.keeps_links_of(self, earlier: Model) -> Bool {
   }
 }
 
+pub spec fn Model.has_added_link(self, first: Int, second: Int, earlier: Model) -> Bool {
+  @link_count() == earlier.link_count() + 1
+    and @first(@link_count()) == first
+    and @second(@link_count()) == second
+    and @keeps_links_of(earlier)
+}
+
 pub spec fn Model.keeps_positions_of(self, earlier: Model) -> Bool {
   every id in 0..earlier.movement_count() { @position(id) == earlier.position(id) }
+}
+
+// Each movement is where the moves take it from its earlier position.
+pub spec fn Model.has_applied(self, moves: Moves, earlier: Model) -> Bool {
+  @movement_count() == earlier.movement_count()
+    and every id in 0..@movement_count() { @position(id) == moved(moves, earlier.position(id)) }
+}
+
+// The moves only trade this store's positions, and leave its links pointing forward.
+pub spec fn Model.allows(self, moves: Moves) -> Bool {
+  ordering.stays_in_stretch(moves, Link { first: @movement_count(), second: 1 })
+    and ordering.gives_valid_order(moves, @links())
 }

@@ -12,8 +12,10 @@ import ./graph { Direction, Position }
 import ./model { Model }
 import ./names { Id, Name }
 import ./pager { Access }
-import ./renumber { Moves }
+import ./renumber { Moves, moved }
 import ./search
+
+part proofs/records
 
 type LinkNumber = Size
 
@@ -23,6 +25,9 @@ const link_words = 4
 
 // A link, as seen from one of its ends.
 data Step { neighbor: Id, next: LinkNumber }
+
+// A movement and the position that it's going to.
+data Placement { id: Id, position: Position }
 
 pub data UnknownMovement { name: Text }
 
@@ -97,15 +102,81 @@ pub fn Records.position_named(edit self, name: Str) -> Position {
 }
 
 pub fn Records.renumber(edit self, moves: Moves) {
-  // The movements trade places, so all of them are looked up before any is moved.
-  var placements = List<(Id, Position)>()
-  for from, to in moves {
-    if from != to { placements.push((@movement_at(from), to)) }
+  spec before = (old self).model()
+  claim (old self).reads_agree() or not @reads_agree()
+  claim if succeeds and @reads_agree() and before.is_sound() and before.allows(moves) {
+    @model().is_sound()
+      and @model().has_applied(moves, before)
+      and @model().keeps_links_of(before)
+      and @model().link_count() == before.link_count()
   }
 
-  for (id, position) in placements {
-    @areas.set_word(:order, position - 1, Int(id))
-    @areas.set_word(:movements, position_word(id), position)
+  // The movements trade places, so all of them are looked up before any is moved.
+  placements = @placements_for(moves)
+  @place(placements)
+  proof if @reads_agree() and before.is_sound() and before.allows(moves) {
+    prove are_consistent(placements)
+    prove @model().has_applied(moves, before)
+    prove @model().has_distinct_positions()
+    model.new_order_is_sound(before, @model(), moves)
+  }
+}
+
+fn Records.placements_for(edit self, moves: Moves) -> List<Placement> {
+  spec stored = (old self).model()
+  claim @has_only_read_since(old self)
+  claim if succeeds and @reads_agree() and stored.is_sound() { follow_moves(result, moves, stored) }
+
+  claim if succeeds and @reads_agree() and stored.is_sound() {
+    every id in 0..stored.movement_count() {
+      moved(moves, stored.position(id)) == stored.position(id)
+        or any placed in result { Int(placed.id) == id }
+    }
+  }
+
+  proof model.every_position_is_taken(stored)
+  var placements = List<Placement>()
+  for from, to in moves {
+    invariant @has_only_read_since(old self)
+    invariant if @reads_agree() and stored.is_sound() { follow_moves(placements, moves, stored) }
+
+    invariant if @reads_agree() {
+      every done, target in moves {
+        _rest.has(done)
+          or done == target
+          or any placed in placements { Int(placed.id) == stored.movement_at(done) }
+      }
+    }
+
+    if from != to {
+      placements.push(Placement { id: @movement_at(from), position: to })
+    }
+  }
+
+  placements
+}
+
+fn Records.place(edit self, placements: [Placement]) {
+  spec before = (old self).model()
+  claim (old self).reads_agree() or not @reads_agree()
+  claim if succeeds and before.has_whole_records() {
+    model.differs_only_in_order(@model(), before) and leave_the_rest(placements, before, @model())
+  }
+
+  claim if succeeds and are_consistent(placements) { are_made(placements, @model()) }
+
+  for done, placed in placements {
+    invariant (old self).reads_agree() or not @reads_agree()
+    invariant if before.has_whole_records() { model.differs_only_in_order(@model(), before) }
+    invariant if before.has_whole_records() { leave_the_rest(placements, before, @model()) }
+    invariant every earlier in placements[..done] {
+      3 * Int(earlier.id) <= Size.largest() and earlier.position >= 1
+    }
+
+    invariant if are_consistent(placements) { are_made(placements[..done], @model()) }
+
+    @areas.set_word(:order, placed.position - 1, Int(placed.id))
+    @areas.set_word(:movements, position_word(placed.id), placed.position)
   }
 }
 
@@ -116,10 +187,7 @@ pub fn Records.add_link(edit self, first: Id, second: Id) {
   spec before = (old self).model()
   claim (old self).reads_agree() or not @reads_agree()
   claim if succeeds and @reads_agree() and before.is_sound() {
-    @model().link_count() == before.link_count() + 1
-      and @model().first(before.link_count() + 1) == Int(first)
-      and @model().second(before.link_count() + 1) == Int(second)
-      and @model().keeps_links_of(before)
+    @model().has_added_link(Int(first), Int(second), before)
       and @model().keeps_positions_of(before)
       and @model().movement_count() == before.movement_count()
   }

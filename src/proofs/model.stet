@@ -103,3 +103,33 @@ pub proof fn new_link_is_sound(before: Model, after: Model) {
   prove after.respects_links()
   prove after.has_complete_lists()
 }
+
+pub spec fn differs_only_in_order(after: Model, before: Model) -> Bool {
+  after.movement_count() == before.movement_count()
+    and after.words.count(:movements) == before.words.count(:movements)
+    and after.words.count(:name_ends) == before.words.count(:name_ends)
+    and after.words.has_same(:links, before.words)
+    and keeps_newest_links(after, before)
+}
+
+pub proof fn new_order_is_sound(before: Model, after: Model, moves: Moves) {
+  require before.is_sound() and before.allows(moves) and differs_only_in_order(after, before)
+  require after.has_applied(moves, before) and after.has_distinct_positions()
+  claim after.is_sound() and after.keeps_links_of(before)
+
+  prove after.keeps_links_of(before) and keeps_older_links(after, before)
+  prove every link in 1..=before.link_count() {
+    before.links()[link - 1] == before.link_between(before.first(link), before.second(link))
+  }
+
+  prove after.has_whole_records()
+  prove after.respects_links()
+  prove after.has_complete_lists()
+}
+
+pub proof fn accepted_moves_are_allowed(model: Model, added: Link, moves: Moves) {
+  require 1 <= added.second and added.first <= model.movement_count()
+  require ordering.stays_in_stretch(moves, added)
+  require ordering.gives_valid_order(moves, model.links() + [added])
+  claim model.allows(moves) and moved(moves, added.first) < moved(moves, added.second)
+}
