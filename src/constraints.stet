@@ -1,7 +1,7 @@
 // Adds constraints to the stored records, and answers questions about them, by movements' names.
 import ./graph { Link, Position, is_chain }
 import ./model
-import ./names { Name }
+import ./names { Id, Name }
 import ./ordering { Decision, has_no_chain }
 import ./pager
 import ./records { Records }
@@ -58,32 +58,41 @@ fn insert(edit records: Records, link: Link) -> Outcome {
       and records.reads_agree()
       and before.is_sound()
       and result is not :already_there {
-    (result is :added(_))
-      == (link.first != link.second and has_no_chain(before.links(), link.second, link.first))
+    (result is :refused(_)) == before.would_close_loop(link)
   }
 
-  // The harm that must never happen: two movements share a position, or the order breaks a
-  // constraint.
+  // The harm that must never happen: two movements share a position, or a constraint is lost or
+  // broken.
   claim if succeeds and records.reads_agree() and before.is_sound() { records.model().is_sound() }
 
   proof model.every_position_is_taken(before)
   (first, second) = (records.movement_at(link.first), records.movement_at(link.second))
   if records.has_link(first, second) { return :already_there }
+  prove identical(records.model(), before)
 
   match decide(edit records, link) {
     :refuse(chain) => :refused(chain_at(edit records, [link.first] + chain))
     :accept(moves) => {
-      proof if records.reads_agree() and before.is_sound() {
-        prove 1 <= link.first <= before.movement_count()
-          and 1 <= link.second <= before.movement_count()
-        model.accepted_moves_are_allowed(before, link, moves)
-      }
-
-      records.renumber(moves)
-      records.add_link(first, second)
+      store(edit records, first, second, moves)
       :added(moves)
     }
   }
+}
+
+fn store(edit records: Records, first: Id, second: Id, moves: Moves) {
+  spec before = (old records).model()
+  spec is_ready = before.is_sound()
+    and max(Int(first), Int(second)) < before.movement_count()
+    and before.makes_room(moves, before.link_between(Int(first), Int(second)))
+  claim (old records).reads_agree() or not records.reads_agree()
+  claim if succeeds and records.reads_agree() and is_ready {
+    records.model().is_sound()
+      and records.model().has_applied(moves, before)
+      and records.model().has_added_link(Int(first), Int(second), before)
+  }
+
+  records.renumber(moves)
+  records.add_link(first, second)
 }
 
 // Returns a shortest chain of stored constraints that implies this one.
@@ -113,6 +122,8 @@ pub fn closed_loop(edit records: Records, constraint: Constraint) -> Chain? {
 }
 
 fn look_up(edit records: Records, constraint: Constraint) -> Link {
+  claim records.has_only_read_since(old records)
+
   first = records.position_named(constraint.first)
   Link { first, second: records.position_named(constraint.second) }
 }
@@ -131,19 +142,20 @@ spec fn was_found(name: Name, position: Position) -> Bool {
 fn decide(edit records: Records, link: Link) -> Decision {
   spec stored = (old records).model()
   claim records.has_only_read_since(old records)
+  claim if succeeds and result is :accept(moves) { ordering.stays_in_stretch(moves, link) }
   claim if succeeds and records.reads_agree() and stored.is_sound() {
-    answers_agree_with(stored.links()) and match result {
-      :refuse(chain) => is_chain(stored.links(), chain, link.second, link.first)
-      :accept(moves) => link.first != link.second
-        and has_no_chain(stored.links(), link.second, link.first)
-        and ordering.stays_in_stretch(moves, link)
-        and ordering.gives_valid_order(moves, stored.links() + [link])
-    }
+    answers_agree_with(stored.links())
+      and (result is :refuse(_)) == stored.would_close_loop(link)
+      and match result {
+        :refuse(chain) => is_chain(stored.links(), chain, link.second, link.first)
+        :accept(moves) => stored.makes_room(moves, link)
+      }
   }
 
   proof model.links_point_forward(stored)
   decision = ordering.decide(link, (position, direction) => records.neighbors(position, direction))
   prove if records.reads_agree() and stored.is_sound() { answers_agree_with(stored.links()) }
+  proof if decision is :accept(moves) { model.accepted_moves_make_room(stored, link, moves) }
   decision
 }
 

@@ -23,6 +23,14 @@ claim never uses files except [
   io.File.lock,
 ]
 
+// A record is only written by the first two of these, which are proved to keep the store sound. The
+// third writes page 0.
+claim never uses pager.Pager.change_page except [
+  records.Records.add_movement,
+  constraints.insert,
+  areas.Areas.commit,
+]
+
 // Keeps train movements in an order that respects every constraint. STORE is a folder.
 data Options { store: cli.File, command: Command }
 
@@ -68,6 +76,11 @@ fn run(folder: Path, command: Command) -> Reply {
   }
 
   claim before pager.Pager.commit(_) { command is :init | :add(_) | :link(_, _) | :load }
+
+  // A movement or a constraint that was only half stored is never committed.
+  claim before pager.Pager.commit(_) {
+    not records.Records.add_movement failed _ and not constraints.insert failed _
+  }
 
   // The input is read before the store is locked, so that slow typing holds nobody up.
   lines = if command is :load { batch.parse(io.read_stdin()) } else { List<Line>() }

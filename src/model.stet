@@ -39,6 +39,11 @@ pub spec fn Model.links(self) -> List<Link> {
   range_list(1, @link_count() + 1).map(link => @link_between(@first(link), @second(link)))
 }
 
+pub spec fn Model.would_close_loop(self, added: Link) -> Bool {
+  opaque
+  added.first == added.second or not ordering.has_no_chain(@links(), added.second, added.first)
+}
+
 // The movement whose list has this link, in this direction.
 pub spec fn Model.source(self, link: Int, direction: Direction) -> Size {
   if direction is :forward { @first(link) } else { @second(link) }
@@ -134,6 +139,13 @@ pub spec fn Model.has_applied(self, moves: Moves, earlier: Model) -> Bool {
 
 // The moves only trade this store's positions, and leave its links pointing forward.
 pub spec fn Model.allows(self, moves: Moves) -> Bool {
+  opaque
   ordering.stays_in_stretch(moves, Link { first: @movement_count(), second: 1 })
     and ordering.gives_valid_order(moves, @links())
+}
+
+// The moves turn the new link forward, and are allowed if its ends are in this store.
+pub spec fn Model.makes_room(self, moves: Moves, added: Link) -> Bool {
+  moved(moves, added.first) < moved(moves, added.second)
+    and if 1 <= added.second and added.first <= @movement_count() { @allows(moves) }
 }

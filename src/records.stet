@@ -47,6 +47,11 @@ pub spec fn Records.has_only_read_since(self, earlier: Records) -> Bool {
 }
 
 pub fn open(folder: Path, access: Access) -> Records {
+  // A new store is sound.
+  claim if succeeds {
+    any pager.open returned pages { pages.page_count() > 0 or result.model().is_sound() }
+  }
+
   Records { areas: areas.open(folder, access) }
 }
 
@@ -84,10 +89,17 @@ pub fn Records.movement_named(edit self, name: Str) -> Id {
 }
 
 pub fn Records.movement_at(edit self, position: Position) -> Id {
+  claim @has_only_read_since(old self)
+  claim if succeeds and @reads_agree() {
+    1 <= position <= @model().movement_count() and Int(result) == @model().movement_at(position)
+  }
+
   Id(@areas.word(:order, position - 1))
 }
 
 pub fn Records.name_at(edit self, position: Position) -> Text {
+  claim @has_only_read_since(old self)
+
   id = @movement_at(position)
   names.name_of(edit @areas, id)
 }

@@ -127,9 +127,9 @@ pub proof fn new_order_is_sound(before: Model, after: Model, moves: Moves) {
   prove after.has_complete_lists()
 }
 
-pub proof fn accepted_moves_are_allowed(model: Model, added: Link, moves: Moves) {
-  require 1 <= added.second and added.first <= model.movement_count()
-  require ordering.stays_in_stretch(moves, added)
-  require ordering.gives_valid_order(moves, model.links() + [added])
-  claim model.allows(moves) and moved(moves, added.first) < moved(moves, added.second)
+pub proof fn accepted_moves_make_room(model: Model, added: Link, moves: Moves) {
+  claim if ordering.stays_in_stretch(moves, added)
+      and ordering.gives_valid_order(moves, model.links() + [added]) {
+    model.makes_room(moves, added)
+  }
 }
