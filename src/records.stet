@@ -127,9 +127,6 @@ pub fn Records.renumber(edit self, moves: Moves) {
   placements = @placements_for(moves)
   @place(placements)
   proof if @reads_agree() and before.is_sound() and before.allows(moves) {
-    prove are_consistent(placements)
-    prove @model().has_applied(moves, before)
-    prove @model().has_distinct_positions()
     model.new_order_is_sound(before, @model(), moves)
   }
 }
@@ -149,9 +146,6 @@ fn Records.placements_for(edit self, moves: Moves) -> List<Placement> {
   proof model.every_position_is_taken(stored)
   var placements = List<Placement>()
   for from, to in moves {
-    invariant @has_only_read_since(old self)
-    invariant if @reads_agree() and stored.is_sound() { follow_moves(placements, moves, stored) }
-
     invariant if @reads_agree() {
       every done, target in moves {
         _rest.has(done)
@@ -178,14 +172,11 @@ fn Records.place(edit self, placements: [Placement]) {
   claim if succeeds and are_consistent(placements) { are_made(placements, @model()) }
 
   for done, placed in placements {
-    invariant (old self).reads_agree() or not @reads_agree()
     invariant if before.has_whole_records() { model.differs_only_in_order(@model(), before) }
     invariant if before.has_whole_records() { leave_the_rest(placements, before, @model()) }
     invariant every earlier in placements[..done] {
       3 * Int(earlier.id) <= Size.largest() and earlier.position >= 1
     }
-
-    invariant if are_consistent(placements) { are_made(placements[..done], @model()) }
 
     @areas.set_word(:order, placed.position - 1, Int(placed.id))
     @areas.set_word(:movements, position_word(placed.id), placed.position)
@@ -231,7 +222,6 @@ pub fn Records.has_link(edit self, first: Id, second: Id) -> Bool {
 
   var forward = @newest_link(first, :forward), backward = @newest_link(second, :backward)
   while forward != no_link and backward != no_link {
-    invariant @has_only_read_since(old self)
     invariant if @reads_agree() and stored.is_sound() {
       forward <= stored.link_count()
         and backward <= stored.link_count()
@@ -263,7 +253,6 @@ pub fn Records.neighbors(edit self, position: Position, direction: Direction) ->
   id = @movement_at(position)
   var found = List<Position>(), link = @newest_link(id, direction)
   while link != no_link {
-    invariant @has_only_read_since(old self)
     invariant if @reads_agree() and stored.is_sound() {
       link <= stored.link_count() and (link == no_link or stored.source(link, direction) == Int(id))
     }

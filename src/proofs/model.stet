@@ -66,10 +66,6 @@ pub proof fn new_movement_is_sound(before: Model, after: Model) {
   require after.newest_link(id, :forward) == 0 and after.newest_link(id, :backward) == 0
 
   claim after.is_sound()
-
-  prove after.has_distinct_positions()
-  prove after.respects_links()
-  prove after.has_complete_lists()
 }
 
 // The new link goes at the head of its two movements' lists.
@@ -99,8 +95,6 @@ pub proof fn new_link_is_sound(before: Model, after: Model) {
 
   claim after.is_sound()
 
-  prove after.has_distinct_positions()
-  prove after.respects_links()
   prove after.has_complete_lists()
 }
 
@@ -123,7 +117,6 @@ pub proof fn new_order_is_sound(before: Model, after: Model, moves: Moves) {
   }
 
   prove after.has_whole_records()
-  prove after.respects_links()
   prove after.has_complete_lists()
 }
 

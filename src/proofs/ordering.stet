@@ -32,8 +32,6 @@ proof fn order_is_restored(
 
   prove stays_in_stretch(moves, added)
   prove every link in links { moved(moves, link.first) < moved(moves, link.second) } by {
-    prove is_step(links, link.first, link.second, :forward)
-
     // A link that leaves `later` ends beyond the stretch, so no move within it turns it around.
     prove if later.reached.has(link.first) {
       later.reached.has(link.second) or link.second > added.first
