@@ -166,6 +166,15 @@ test "an older copy of a page is reported beside a journal, and after that's fin
   expect marks() fails Damaged { what: "page 0 isn't the copy that the manifest lists" }
 }
 
+test "an older manifest is reported by a page that has changed since" {
+  grow_and_mark(1)
+  older = copy Fs.files["db/pages"][2 * page_size..]
+  leave_journal(7)
+  open("db", :write).commit()
+  Fs.files["db/pages"][2 * page_size..].copy_from(older)
+  expect marks() fails Damaged { what: "page 1 isn't the copy that the manifest lists" }
+}
+
 test "an old journal that's put back doesn't undo a later change" {
   grow_and_mark(1)
   leave_journal(7)
