@@ -4,6 +4,7 @@
 - Should a planner be able to take back a constraint or a movement? The spec only speaks of adding them, so nothing can be removed.
 - Should refusals be kept as a history? They aren't. Since nothing is removed, the loop behind a refusal stays in the store, and can be asked for at any time.
 - Should one refused constraint stop a whole file of them? It doesn't: it's reported, and the rest are saved.
+- Should a store notice that it has been put back to an earlier state as a whole? It can't from its own files. So an older manifest, together with the pages that it lists, counts as a restored backup, and not as damage under rule 7.
 
 ## Rules that must always hold
 1. Every movement has one position, which no other movement has, and it comes before all that it's constrained to come before.
@@ -12,7 +13,7 @@
 4. One movement is said to force another exactly when a chain of constraints leads from the one to the other.
 5. After a kill, a power cut or a failing disk, all of a command's change is there or none of it is. What a command has confirmed is never lost.
 6. Planners who work at the same time never lose each other's changes, or see half of one.
-7. If bytes in the files get damaged, a command that needs them says so, and never answers from them.
+7. If bytes in the files get damaged, a command that needs them says so, and never answers from them. That includes an older copy of a page or of the journal, and a file that's cut short.
 
 ## Other rules
 - Positions run from 1 with no gaps. `scan` includes both of its bounds, and lists nothing for a stretch that has no movements.

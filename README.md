@@ -39,23 +39,32 @@ Build it with `stet build -o tmp/order`, and put that on your PATH. A store is a
 It exits with 0 for done or yes, 1 for refused or no, 2 for a mistake in the request, and 3 for damage or a failing disk. Any command is safe to repeat, and there's nothing to repair after a kill.
 
 ## How it's stored
-The file `pages` has checksummed pages of 4 KB, which are read as they're needed. It ends with a manifest, which lists every page's checksum. A change is first saved in the file `journal`, and then written in place. From the bottom up, the layers in src/ are journal, manifest and pager, areas, names and records, constraints, and commands. The algorithm is in ordering, search and renumber, which use no files.
+The file `pages` has checksummed pages of 4 KB, which are read as they're needed. It ends with a manifest, which lists every page's checksum. A change is first saved in the file `journal`, and then written in place. From the bottom up, the layers in src/ are journal, manifest and pager, areas, names and records, constraints, and commands. The algorithm is in ordering, search and renumber, which use no files. The model and src/proofs/ are only for proofs.
 
-A `link` that moves little takes a few milliseconds, even among a million movements. Loading 15,000 constraints on 5,000 shuffled movements takes 0.3 s. A load's time follows how much has to move, so nine times as many of both take 44 s, while a million that are already in order take 1.3 s. A command holds the pages that it touches in memory, and needs about four times their size to commit them.
+A `link` that moves little takes a few milliseconds, even among a million movements. There, about half of that goes on the manifest, which has 8 bytes for each page, and is read and written whole. Loading 15,000 constraints on 5,000 shuffled movements takes 0.3 s. A load's time follows how much has to move, so nine times as many of both take 44 s, while a million that are already in order take 1.3 s. A command holds the pages that it touches in memory, and needs about four times their size to commit them.
 
 ## What's proved
-These are proved of the algorithm, for any valid order, provided that the pages report each movement's links correctly:
-- The moves for an accepted constraint leave every movement its own position, and respect that constraint and all the others.
-- Movements outside the stretch keep their positions, and the search never asks for their links.
-- A constraint is refused exactly when it would close a loop, and the rest of that loop is made of existing constraints.
-- One movement is found to force another exactly when a chain of constraints leads to it, and the chain that's found is real.
+A store is *sound* if every movement has its own position, the order respects every constraint, and each movement's lists hold exactly its links (src/model.stet). These are proved of the stored records, for calls that don't fail, provided that each word of a record reads back as it was last written:
+- A new store is sound, and adding a movement or a constraint keeps it sound and loses no constraint. Nothing else writes a record, and if either fails halfway, nothing is committed.
+- An accepted constraint is stored the right way round, and the movements go exactly where the algorithm sent them. A refused or repeated one changes no record.
+- Movements outside the stretch keep their positions, and the search never asks for their links. Adding a movement moves no other.
+- A constraint is refused exactly when it would close a loop, and the rest of the loop that's found is made of stored constraints.
+- One movement is found to force another exactly when a chain of stored constraints leads to it, and the chain that's found is real.
 
-Of the files, it's proved that a page is only written after a journal has been saved, that the journal is only removed after the pages are synced, that a command which can change the store only succeeds if its commit did, and that a question never commits.
+Those proofs start once names have been turned into positions, and stop before the reply is worded.
+
+These are proved of the calls that are made to the disk:
+- The journal that's saved has exactly the changed pages and a manifest with their checksums, and decodes to the same. A leftover journal's pages count as changed.
+- A commit only writes what's in its journal, and only after that has been saved.
+- A commit only succeeds, or removes its journal, once every changed page and then the manifest have been written and synced. With no changed pages, it may just succeed.
+- A command which can change the store only succeeds if its commit did, and a question never commits.
 
 ## What's only tested
-- That the pages hold the right records, that the moves are written to them, and that the replies name the right movements and a shortest chain. The store is compared with a plain list of constraints.
-- That a change is all there or not at all after a kill, a power cut or a disk failure, and that a confirmed one is kept. These are simulated at each file operation, and the built program is also killed as it commits.
+- That words read back as they were written, across pages and from one command to the next. This is what joins the two groups of proofs.
+- That names lead to the right movements, that a new movement goes last, and that the replies name the right movements and a shortest chain. The store is compared with a plain list of constraints after each change, on up to 600 movements, and the built program with another model, on 10,000.
+- That a change is all there or not at all after a kill, a power cut or a disk failure, and that a confirmed one is kept. These are simulated at each file operation, also for a writer that's finishing a leftover journal as it makes its own change. The built program is killed as it commits, too.
 - That commands which run at the same time act as if they took turns.
+- That the manifest reads back, that a file which is cut short or emptied is reported as damage, and that a store from before the manifest is read and upgraded.
 
 ## What's checked as it runs
 Whenever a page, the manifest or the journal is read from the disk, its checksum is checked. A page also has to be the copy that the manifest lists, and a journal mustn't be older than the manifest, so an older copy of either is reported as damage. If the manifest is put back too, along with every page that a command reads, that's a restored backup, and the command answers from it.
