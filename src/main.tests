@@ -229,6 +229,7 @@ fn stop_in_first_write(arguments: Str) {
 
 test "whatever fails, a change on top of a leftover journal is all there or not at all"
     with scenarios {
+  set_time_limit(120s)
   with_store(() => {
     stop_in_first_write("db link d b")
     expect run_command("db scan") == printed("1 a\n2 d\n3 c\n4 b\n5 e\n")
