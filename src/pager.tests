@@ -193,3 +193,17 @@ test "a file that's cut short is reported beside a journal too" {
   Fs.files["db/pages"].truncate(size)
   expect open("db", :write) fails Damaged { what: "the file of pages is cut short" }
 }
+
+test "a writer whose folder is replaced doesn't undo a change that was confirmed in the new one" {
+  grow_and_mark(1)
+  backup = copy Fs.files["db/pages"]
+  var slow = open("db", :write)
+  for number in 0..2 { slow.change_page(number, (edit page) => page.fill(2)) }
+
+  io.remove_tree("db")
+  Fs.write_file("db/pages", backup)
+  grow_and_mark(3)
+
+  expect slow.commit() fails io.Error { .. }
+  expect marks() == [3, 3, 3, 3]
+}
