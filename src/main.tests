@@ -1,4 +1,5 @@
 // These tests run the real main on a simulated machine.
+import sim
 import tasks
 import server/scenarios {
   CommandResult, check_all_or_nothing, check_concurrent, main_host, power_loss, read_file_bytes,
@@ -258,6 +259,53 @@ test "when three planners race to close a loop, what's confirmed is kept" with s
     for index, pair in pairs {
       if results[index].exit_code == 0 { expect run_command("db forces {pair}").exit_code == 0 }
     }
+  })
+}
+
+// Puts the folder `backup` in the store's place, without taking its lock.
+fn restore(keeps_old: Bool) {
+  main_host().edit_disk((edit disk) => {
+    with Fs = edit disk {
+      expect Fs.rename(:path("db"), :path("old")) is :done
+      expect Fs.rename(:path("backup"), :path("db")) is :done
+    }
+  })
+
+  if not keeps_old { scenarios.remove_file("old/pages") }
+}
+
+// A command here makes fewer file operations than this.
+const max_steps = 60
+
+test "a store that's restored at any step of a command is sound, and keeps its own changes"
+    with scenarios {
+  set_time_limit(120s)
+  with_store(() => {
+    // The backup has a journal, which the command mustn't take for its own.
+    stop_in_first_write("db link a b")
+    for name in ["pages", "journal"] {
+      write_file("backup/{name}", read_file_bytes("db/{name}") else panic("both are there"))
+    }
+
+    expect run_command("db link a c").exit_code == 0
+    (keeps_old, step) = (each(true, false), each(1..=max_steps))
+    (_, later) = sim.pause_at_file_operation(
+      step,
+      1m,
+      () => run_command("db link d b"),
+      _ => {
+        restore(keeps_old)
+        run_command("db link c e")
+      },
+    )
+
+    if step == max_steps { expect later is none }  // So no step was left out.
+    if later is none { return }
+    expect later == printed("added: c -> e\n")
+    expect run_command("db check").exit_code == 0
+    expect run_command("db forces a b") == printed("yes: a -> b\n")
+    expect run_command("db forces c e") == printed("yes: c -> e\n")
+    expect run_command("db forces a c") == printed("no\n", 1)
   })
 }
 

@@ -207,3 +207,26 @@ test "a writer whose folder is replaced doesn't undo a change that was confirmed
   expect slow.commit() fails io.Error { .. }
   expect marks() == [3, 3, 3, 3]
 }
+
+type Replacement = folder | renamed_file | overwritten_file
+
+test "however its pages are replaced, a writer fails and leaves the new ones alone" {
+  grow_and_mark(1)
+  backup = copy Fs.files["db/pages"]
+  grow_and_mark(2)
+  var slow = open("db", :write)
+  slow.change_page(0, (edit page) => page.fill(3))
+
+  Fs.write_file("backup/pages", backup)
+  match each(Replacement.all) {
+    :folder => {
+      io.rename("db", "old")
+      io.rename("backup", "db")
+    }
+    :renamed_file => io.rename("backup/pages", "db/pages")
+    :overwritten_file => Fs.files["db/pages"] = backup
+  }
+
+  expect slow.commit() fails io.Error { reason: :changed, .. }
+  expect io.list_names("db") == ["pages"] and Fs.files["db/pages"] == backup
+}
