@@ -26,5 +26,7 @@
 - A command that fails or is killed while it commits may still have made its change. Running it again settles that. Until then, a question may show a change that a power cut can still undo.
 - A command that writes waits for all others, with no time limit. Questions run side by side, and never write, even after a crash.
 - A `journal` that's left after a crash is part of the store, so copy the whole folder and never delete it. The next command that writes clears it away.
+- A command stays with the folder that it opened, and never touches one that's put in its place. A writer whose `pages` has been replaced or changed by hand before it commits exits with 3, and saves nothing.
+- STORE may be a symbolic link, but `pages` and `journal` may not.
 - A store in format 1, which has no manifest, is read as it is, and the first command that writes upgrades it, even `init`. The build that made it can't open it after that. A page that went stale before the upgrade is only found by `check`, and only if the records disagree.
 - A `pages` file that's empty is damage, and `init` leaves it alone. A folder with no such file, or whose `init` didn't commit, isn't a store.

@@ -21,24 +21,24 @@ pub data Journal {
 
 Journal is Bytes { is_saved = true }
 
-pub fn save(folder: Path, journal: Journal) {
+pub fn save(folder: io.Folder, journal: Journal) {
   // What's saved reads back as this journal.
-  claim before io.save(_, saved, durable) {
+  claim before io.Folder.save(_, _, saved, _, durable) {
     durable
       and damage.verified(saved) is some(contents)
       and bytes.try_decode<Journal>(contents) == journal
   }
 
-  claim if succeeds { io.save returned _ }
+  claim if succeeds { io.Folder.save returned _ }
 
-  io.save("{folder}/journal", damage.with_checksum(bytes.encode(journal)))
+  folder.save("journal", damage.with_checksum(bytes.encode(journal)))
 }
 
 // Returns the journal that an interrupted change left behind, if there is one.
-pub fn load(folder: Path) -> Journal? {
-  saved = io.read("{folder}/journal") catch io.Error { reason: :missing, .. } { return none }
+pub fn load(folder: io.Folder) -> Journal? {
+  saved = folder.read("journal") catch io.Error { reason: :missing, .. } { return none }
   contents = damage.verified(saved) else fail Damaged { what: "the journal has a wrong checksum" }
   bytes.try_decode<Journal>(contents) else fail Damaged { what: "the journal can't be decoded" }
 }
 
-pub fn remove(folder: Path) { io.remove("{folder}/journal") }
+pub fn remove(folder: io.Folder) { folder.remove("journal") }

@@ -19,7 +19,8 @@ claim never uses files except [
   files.read,
   pager.Pager.commit,
   pager.create_if_missing,
-  io.open_to_write,
+  io.Folder.open_to_edit,
+  io.Folder.open_to_write,
   io.File.lock,
 ]
 

@@ -12,8 +12,10 @@ pub type Access = read | write | create
 data CachedPage { page: Box<Page>, is_changed: Bool }
 
 pub type Pager {
-  folder: Path,
+  folder: io.Folder,  // This is held open, since its name may come to mean another store.
   file: io.File,
+  path: Path,  // of the file
+  when_locked: io.Stat,
   old_page_count: Size,      // The file is known to hold this many pages durably.
   cache: List<CachedPage?>,  // for every page, by its number. A Map here slows a search.
   committed: Manifest,       // A page that's read from the file has to match this.
@@ -38,7 +40,7 @@ spec fn Pager.changed_page(self, number: Int) -> Page? {
 // Waits for its turn at the file. If a journal was left behind, its pages start out as this
 // transaction's own changes. So a reader sees them without writing anything, and a writer's commit
 // is also the recovery.
-pub fn open(folder: Path, access: Access) -> Pager {
+pub fn open(store: Path, access: Access) -> Pager {
   // The next journal replaces a leftover one, so it has to take over every page.
   claim if succeeds {
     every journal.load returned leftover {
@@ -51,10 +53,12 @@ pub fn open(folder: Path, access: Access) -> Pager {
   claim if succeeds { journal.load returned _ }
   claim before journal.load(_) { io.File.lock(shared: access is :read) returned _ }
 
-  if access is :create { create_if_missing(folder) }
-  path: Path = "{folder}/pages"
-  file = if access is :read { io.open(path) } else { io.open_to_write(path, create: false) }
-  file.lock(shared: access is :read)
+  if access is :create { create_if_missing(store) }
+  is_reader = access is :read
+  folder = if is_reader { io.Folder.open_to_read(store) } else { io.Folder.open_to_edit(store) }
+  file = if is_reader { folder.open("pages") } else { folder.open_to_write("pages", create: false) }
+  file.lock(shared: is_reader)
+  when_locked = file.stat()
 
   unfinished = starting_point(journal.load(folder), file)
   var cache = List<CachedPage?>()
@@ -75,7 +79,16 @@ pub fn open(folder: Path, access: Access) -> Pager {
 
   committed = unfinished.manifest else manifest.from_pages(file, unfinished.old_page_count)
   had_manifest = unfinished.manifest is not none
-  Pager { folder, file, old_page_count: unfinished.old_page_count, cache, committed, had_manifest }
+  Pager {
+    folder,
+    file,
+    path: "{store}/pages",
+    when_locked,
+    old_page_count: unfinished.old_page_count,
+    cache,
+    committed,
+    had_manifest,
+  }
 }
 
 // The file has a manifest from the moment that it exists, so an empty file is always damage.
@@ -182,9 +195,9 @@ pub fn Pager.allocate(edit self, count: Size) -> Size {
 // Makes the changes durable. If this fails or is killed, either all of them are kept or none is.
 pub fn Pager.commit(take self) {
   // No page is touched until the journal is durable, and the journal stays until the pages are.
-  claim before io.File.resize(_, _) { io.save returned _ and not io.File.sync called }
-  claim before io.File.write_at(_, _, _) { io.save returned _ and not io.File.sync called }
-  claim before io.remove(_, _) { io.File.sync returned _ }
+  claim before io.File.resize(_, _) { io.Folder.save returned _ and not io.File.sync called }
+  claim before io.File.write_at(_, _, _) { io.Folder.save returned _ and not io.File.sync called }
+  claim before io.Folder.remove(_, _, _) { io.File.sync returned _ }
 
   // The journal has exactly the changed pages, and nothing is written or cut that it doesn't give.
   claim before journal.save(_, change) {
@@ -223,6 +236,7 @@ pub fn Pager.commit(take self) {
   if pages.is_empty() { return }
   next = @next_manifest()
   change = Journal { old_page_count: @old_page_count, pages, manifest: next }
+  @fail_if_replaced()
   journal.save(@folder, change)
 
   // After a failed sync, some file systems go on losing what's written to the blocks that it was
@@ -239,6 +253,11 @@ pub fn Pager.commit(take self) {
   @file.write_at(@cache.size * page_size, manifest.encode(next))
   @file.sync()
   journal.remove(@folder)
+}
+
+// A restore from a backup takes no lock, and a change to the old pages doesn't fit the new ones.
+fn Pager.fail_if_replaced(self) {
+  if io.stat(@path) != @when_locked { fail @file.error(:changed) }
 }
 
 // The bytes go to this page's place, and read back as its contents.
