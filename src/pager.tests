@@ -1,4 +1,5 @@
 import system { FakeDisk }
+import tasks
 
 with Fs, Disk, FileInfo, FileControl = FakeDisk.new()
 
@@ -229,4 +230,36 @@ test "however its pages are replaced, a writer fails and leaves the new ones alo
 
   expect slow.commit() fails io.Error { reason: :changed, .. }
   expect io.list_names("db") == ["pages"] and Fs.files["db/pages"] == backup
+}
+
+// Keeps the store for a second at a time, and opens it again at once.
+fn keep_using(access: Access, turns: Int) {
+  for _ in 0..turns {
+    _pager = open("db", access)
+    expect tasks.sleep(1s) is :woke
+  }
+}
+
+// Returns how long it took to get a turn.
+fn wait_for_turn(access: Access) -> Duration {
+  start = Clock.monotonic()
+  _ = open("db", access)
+  Clock.monotonic() - start
+}
+
+test "two readers that keep overlapping don't keep a writer out" {
+  grow_and_mark(1)
+  (_, _, waited) = tasks.all(
+    () => keep_using(:read, 60),
+    () => {
+      expect tasks.sleep(500ms) is :woke
+      keep_using(:read, 60)
+    },
+    () => {
+      expect tasks.sleep(700ms) is :woke
+      wait_for_turn(:write)
+    },
+  )
+
+  expect waited < 1s
 }
