@@ -1,3 +1,4 @@
+import sim
 import system { FakeDisk }
 import tasks
 
@@ -232,34 +233,59 @@ test "however its pages are replaced, a writer fails and leaves the new ones alo
   expect io.list_names("db") == ["pages"] and Fs.files["db/pages"] == backup
 }
 
-// Keeps the store for a second at a time, and opens it again at once.
-fn keep_using(access: Access, turns: Int) {
-  for _ in 0..turns {
+type Millis = Int where 100 <= it <= 1000
+
+// Someone who runs one command after another.
+data Planner { starts_at: Millis, turn: Millis }
+type Planners = List<Planner> where it.size <= 4
+
+fn pause(ms: Int) { expect tasks.sleep(Duration.from_ms(ms)) is :woke }
+
+fn Planner.keep_working(self, access: Access) {
+  pause(@starts_at)
+  for _ in 0..20 {
     _pager = open("db", access)
-    expect tasks.sleep(1s) is :woke
+    pause(@turn)
   }
 }
 
-// Returns how long it took to get a turn.
-fn wait_for_turn(access: Access) -> Duration {
-  start = Clock.monotonic()
-  _ = open("db", access)
-  Clock.monotonic() - start
+// Returns how many milliseconds a newcomer waits for its turn.
+fn wait_among(others: [Planner], others_access: Access, access: Access, arrives_at: Millis) -> Int {
+  sim.set_max_delay(0ms)
+  (_, waited) = tasks.all(
+    () => tasks.map(others, other => other.keep_working(others_access)),
+    () => {
+      pause(arrives_at)
+      start = Clock.monotonic()
+      _ = open("db", access)
+      Clock.monotonic() - start
+    },
+  )
+
+  waited.ms()
 }
 
 test "two readers that keep overlapping don't keep a writer out" {
   grow_and_mark(1)
-  (_, _, waited) = tasks.all(
-    () => keep_using(:read, 60),
-    () => {
-      expect tasks.sleep(500ms) is :woke
-      keep_using(:read, 60)
-    },
-    () => {
-      expect tasks.sleep(700ms) is :woke
-      wait_for_turn(:write)
-    },
-  )
+  readers = [100, 600].map(starts_at => Planner { starts_at, turn: 1000 })
+  expect wait_among(readers, :read, :write, arrives_at: 800) < 1000
+}
 
-  expect waited < 1s
+// A waiter tries a lock at least this often.
+const retry_ms = 64
+
+test "a writer only waits for the readers that came before it, and a reader for none" (
+  readers: Planners,
+  arrives_at: Millis,
+) {
+  grow_and_mark(1)
+  access = each(Access.all)
+  longest = readers.map(reader => Int(reader.turn)).max() else 0
+  allowed = if access is :read { 0 } else { longest + retry_ms }
+  expect wait_among(readers, :read, access, arrives_at) <= allowed
+}
+
+test "a writer that keeps coming back keeps nobody out" (writer: Planner, arrives_at: Millis) {
+  grow_and_mark(1)
+  expect wait_among([writer], :write, each(Access.all), arrives_at) <= writer.turn + retry_ms
 }
