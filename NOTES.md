@@ -24,7 +24,8 @@
 - `why` exits as `link` would: with 1 if it shows a loop.
 - `load` skips blank lines and those that begin with `#`. If a line is malformed or names an unknown movement, nothing is saved.
 - A command that fails or is killed while it commits may still have made its change. Running it again settles that. Until then, a question may show a change that a power cut can still undo.
-- A command that writes waits for all others, with no time limit. Questions run side by side, and never write, even after a crash.
+- A command that writes waits for those that are running, with no time limit, and new commands wait behind it. Only the next in line keeps its place, and those behind it are served in no set order.
+- Questions run side by side, and never write, even after a crash.
 - A `journal` that's left after a crash is part of the store, so copy the whole folder and never delete it. The next command that writes clears it away.
 - A command stays with the folder that it opened, and never touches one that's put in its place. A writer whose `pages` has been replaced or changed by hand before it commits exits with 3, and saves nothing.
 - STORE may be a symbolic link, but `pages` and `journal` may not.

@@ -21,6 +21,7 @@ claim never uses files except [
   pager.create_if_missing,
   io.Folder.open_to_edit,
   io.Folder.open_to_write,
+  io.Folder.lock,
   io.File.lock,
 ]
 

@@ -57,7 +57,7 @@ pub fn open(store: Path, access: Access) -> Pager {
   is_reader = access is :read
   folder = if is_reader { io.Folder.open_to_read(store) } else { io.Folder.open_to_edit(store) }
   file = if is_reader { folder.open("pages") } else { folder.open_to_write("pages", create: false) }
-  file.lock(shared: is_reader)
+  wait_for_turn(folder, file, shared: is_reader)
   when_locked = file.stat()
 
   unfinished = starting_point(journal.load(folder), file)
@@ -89,6 +89,13 @@ pub fn open(store: Path, access: Access) -> Pager {
     committed,
     had_manifest,
   }
+}
+
+// Locks aren't granted in order, so a stream of commands could keep the file's from a waiter for
+// ever. The folder's lock holds back newcomers while it waits.
+fn wait_for_turn(folder: io.Folder, file: io.File, shared: Bool) {
+  _next_in_line = folder.lock(shared: shared)
+  file.lock(shared: shared)
 }
 
 // The file has a manifest from the moment that it exists, so an empty file is always damage.
