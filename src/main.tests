@@ -241,6 +241,39 @@ test "whatever fails, a change on top of a leftover journal is all there or not 
   })
 }
 
+// Makes a command's change, and returns a copy of its journal.
+fn journal_of(arguments: Str) -> List<u8> {
+  stop_in_first_write(arguments)
+  saved = read_file_bytes("db/journal") else panic("the command has saved it")
+  expect run_command("db init") == CommandResult {}
+  saved
+}
+
+// A kill leaves this, if it comes just before a commit's first write.
+fn without_manifest(pages: [u8]) -> [u8] { pages[..pages.size - pages.size % page_size] }
+
+test "an older journal is reported even after a kill has cut the manifest off" with scenarios {
+  with_store(() => {
+    older = journal_of("db link a e")
+    expect run_command("db link d b").exit_code == 0
+    write_file("db/pages", without_manifest(pages_file()))
+    write_file("db/journal", older)
+    expect run_command("db forces d b")
+      == failed(3, "the store is damaged: the journal is older than the pages")
+  })
+}
+
+test "a backup that's put beside a crash's journal isn't overwritten" with scenarios {
+  with_store(() => {
+    expect run_command("db link a b").exit_code == 0
+    backup = pages_file()
+    expect run_command("db add f").exit_code == 0
+    stop_in_first_write("db link a c")
+    write_file("db/pages", backup)
+    expect run_command("db init").exit_code == 3 and pages_file() == backup
+  })
+}
+
 test "whatever fails, init makes a whole store or none" with scenarios {
   with_store(() => check_all_or_nothing("new init", reads: ["new check"]))
 }
