@@ -274,6 +274,38 @@ test "a backup that's put beside a crash's journal isn't overwritten" with scena
   })
 }
 
+test "pages and a journal from any two times keep every change, or are reported" with scenarios {
+  set_time_limit(120s)
+  changes = ["db link a e", "db link d b", "db link e d", "db add f", "db link f c", "db add g"]
+  with_store(() => {
+    var journals = List<List<u8>>(), files = List<List<u8>>(), checks = List<CommandResult>()
+    for change in changes {
+      journals.push(journal_of(change))
+      files.push(pages_file())
+      checks.push(run_command("db check"))
+    }
+
+    (pages_time, journal_time) = (each(0..changes.size), each(0..changes.size))
+    is_whole = each(true, false)
+    pages = if is_whole { files[pages_time][..] } else { without_manifest(files[pages_time]) }
+    write_file("db/pages", pages)
+    write_file("db/journal", journals[journal_time])
+
+    recovery = run_command("db init")
+    checked = run_command("db check")
+    if checked == checks[max(pages_time, journal_time)] {
+      expect recovery == CommandResult {}
+      return
+    }
+
+    // A crash leaves a journal beside the pages from just before it, so that isn't damage.
+    expect checked.exit_code == 3 and journal_time != pages_time + 1
+
+    // Without the journal, whole pages would be a sound store.
+    if is_whole { expect recovery.exit_code == 3 and pages_file() == pages }
+  })
+}
+
 test "whatever fails, init makes a whole store or none" with scenarios {
   with_store(() => check_all_or_nothing("new init", reads: ["new check"]))
 }
