@@ -27,6 +27,7 @@
 - A command that writes waits for those that are running, with no time limit, and new commands wait behind it. Only the next in line keeps its place, and those behind it are served in no set order.
 - Questions run side by side, and never write, even after a crash.
 - A `journal` that's left after a crash is part of the store, so copy the whole folder and never delete it. The next command that writes clears it away.
+- To restore a backup, replace the whole folder. If its `pages` is put beside a later journal, commands exit with 3 and leave it alone, unless that journal has every page that differs. Then the later state stands.
 - A command stays with the folder that it opened, and never touches one that's put in its place. A writer whose `pages` has been replaced or changed by hand before it commits exits with 3, and saves nothing.
 - STORE may be a symbolic link, but `pages` and `journal` may not.
 - A store in format 1, which has no manifest, is read as it is, and the first command that writes upgrades it, even `init`. The build that made it can't open it after that. A page that went stale before the upgrade is only found by `check`, and only if the records disagree.

@@ -70,6 +70,7 @@ pub fn open(folder: Path, access: Access) -> Areas {
   if pages.page_count() > 0 {
     layout = pages.read_page(0, page => decode_layout(page)) else fail NotAStore {}
     layout.check_page_count(pages.page_count())
+    layout.check_is_latest(pages)
     is_format_1 = pages.read_page(0, page => page.starts_with(format_1_signature))
     if not is_format_1 and not pages.had_manifest { fail manifest.lost() }
     return Areas { pages, layout, has_new_layout: is_format_1 }
@@ -91,6 +92,16 @@ fn Layout.check_page_count(self, found: Size) {
   expected = 1 + @areas.sum(area => pages_in_extents(area.extents.size))
   if found != expected {
     fail Damaged { what: "it should have {expected} pages, but has {found}" }
+  }
+}
+
+// Every change makes an area grow, and none ever shrinks. So the file's own page 0 shows that a
+// journal is too old, even after a crash has cut off the manifest.
+fn Layout.check_is_latest(self, pages: Pager) {
+  page = pages.copy_in_file(0) else return
+  written = decode_layout(page) else return
+  for index, area in written.areas {
+    if area.size > @areas[index].size { fail journal.outdated() }
   }
 }
 

@@ -113,7 +113,7 @@ fn starting_point(take leftover: Journal?, file: io.File) -> Journal {
   if take leftover is some(unfinished) {
     // The file's manifest may be torn here, but it's never written before its journal.
     if in_file is some(written) and written.generation > (unfinished.manifest?.generation else 0) {
-      fail Damaged { what: "the journal is older than the pages" }
+      fail journal.outdated()
     }
 
     // Otherwise a writer would fill the gap with zeros, and confirm its change.
@@ -121,6 +121,7 @@ fn starting_point(take leftover: Journal?, file: io.File) -> Journal {
       fail Damaged { what: "the file of pages is cut short" }
     }
 
+    if in_file is some(written) { check_fit(unfinished, written, file) }
     return unfinished
   }
 
@@ -131,6 +132,18 @@ fn starting_point(take leftover: Journal?, file: io.File) -> Journal {
   }
 
   Journal { old_page_count, pages: Map(), manifest: in_file }
+}
+
+// A backup may have been copied in beside a later journal, and finishing that would spoil it. A
+// failing disk can bring back an old manifest too, so where the two differ, the page decides.
+fn check_fit(unfinished: Journal, written: Manifest, file: io.File) {
+  next = unfinished.manifest else return
+  for number, expected in next.checksums {
+    if unfinished.pages.has(number) or written.checksums.get(number) == expected { continue }
+    _ = load_page(file, next, number) catch Damaged(_) {
+      fail Damaged { what: "the journal was saved for other pages than these" }
+    }
+  }
 }
 
 // In format 1, the file has whole pages and nothing else.
@@ -157,6 +170,12 @@ pub fn Pager.change_page(edit self, number: Size, change: fn(edit Page)) {
   edit cached = @cached(number)
   cached.is_changed = true
   change(edit cached.page)
+}
+
+// Returns the page as the file has it, whatever a journal says, or none if it's torn or missing.
+pub fn Pager.copy_in_file(self, number: Size) -> List<u8>? {
+  bytes = try @file.read_exact(number * page_size, page_size)
+  copy try damage.verified(bytes, number)
 }
 
 // Fails if any page is damaged.

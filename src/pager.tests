@@ -177,6 +177,18 @@ test "an older manifest is reported by a page that has changed since" {
   expect marks() fails Damaged { what: "page 1 isn't the copy that the manifest lists" }
 }
 
+test "an older manifest doesn't stop a journal that fits the pages from being finished" {
+  grow_and_mark(1)
+  older = copy Fs.files["db/pages"][2 * page_size..]
+  var pager = open("db", :write)
+  pager.change_page(0, (edit page) => page.fill(2))
+  pager.commit()
+  leave_journal(7)
+  Fs.files["db/pages"][2 * page_size..].copy_from(older)
+  open("db", :write).commit()
+  expect marks() == [2, 7]
+}
+
 test "an old journal that's put back doesn't undo a later change" {
   grow_and_mark(1)
   leave_journal(7)
