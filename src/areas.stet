@@ -106,6 +106,9 @@ fn Layout.check_is_latest(self, pages: Pager) {
 }
 
 pub fn Areas.commit(take self) {
+  // Page 0 holds no record.
+  claim before Pager.change_page(_, number, _) { number == 0 }
+
   if @has_new_layout {
     header = concat([signature, bytes.encode(@layout)])
     @pages.change_page(0, (edit page) => page[..header.size].copy_from(header))

@@ -6,6 +6,8 @@ import io
 import ./damage { Damaged }
 import ./manifest { Manifest }
 
+const file_name = "journal"
+
 pub const page_size = 4096
 
 // How many of a page's bytes are left beside its checksum.
@@ -23,24 +25,27 @@ Journal is Bytes { is_saved = true }
 
 pub fn save(folder: io.Folder, journal: Journal) {
   // What's saved reads back as this journal.
-  claim before io.Folder.save(_, _, saved, _, durable) {
+  claim before io.Folder.save(_, name, saved, _, durable) {
     durable
+      and name == file_name
       and damage.verified(saved) is some(contents)
       and bytes.try_decode<Journal>(contents) == journal
   }
 
   claim if succeeds { io.Folder.save returned _ }
 
-  folder.save("journal", damage.with_checksum(bytes.encode(journal)))
+  folder.save(file_name, damage.with_checksum(bytes.encode(journal)))
 }
 
 // Returns the journal that an interrupted change left behind, if there is one.
 pub fn load(folder: io.Folder) -> Journal? {
-  saved = folder.read("journal") catch io.Error { reason: :missing, .. } { return none }
+  claim before io.Folder.read(_, name, _) { name == file_name }
+
+  saved = folder.read(file_name) catch io.Error { reason: :missing, .. } { return none }
   contents = damage.verified(saved) else fail Damaged { what: "the journal has a wrong checksum" }
   bytes.try_decode<Journal>(contents) else fail Damaged { what: "the journal can't be decoded" }
 }
 
 pub fn outdated() -> Damaged { Damaged { what: "the journal is older than the pages" } }
 
-pub fn remove(folder: io.Folder) { folder.remove("journal") }
+pub fn remove(folder: io.Folder) { folder.remove(file_name) }

@@ -225,6 +225,8 @@ pub fn Pager.commit(take self) {
   claim before io.File.write_at(_, _, _) { io.Folder.save returned _ and not io.File.sync called }
   claim before io.Folder.remove(_, _, _) { io.File.sync returned _ }
 
+  claim before journal.save(_, _) { Pager.fail_if_replaced returned _ }
+
   // The journal has exactly the changed pages, and nothing is written or cut that it doesn't give.
   claim before journal.save(_, change) {
     change.old_page_count == @old_page_count
