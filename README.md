@@ -61,11 +61,11 @@ These are proved of the calls that are made to the disk:
 
 ## What's only tested
 - That words read back as they were written, across pages and from one command to the next. This is what joins the two groups of proofs.
-- That names lead to the right movements, that a new movement goes last, and that the replies name the right movements and a shortest chain. The store is compared with a plain list of constraints after each change, on up to 600 movements, and the built program with another model, on 10,000.
+- That names lead to the right movements, that a new movement is added and goes last, and that the replies name the right movements and a shortest chain. The store is compared with a plain list of constraints after each change, on up to 600 movements, and the built program with another model, on 10,000.
 - That a change is all there or not at all after a kill, a power cut or a disk failure, and that a confirmed one is kept. These are simulated at each file operation, also for a writer that's finishing a leftover journal as it makes its own change. The built program is killed as it commits, too.
 - That commands which run at the same time act as if they took turns, and that a stream of questions doesn't keep a change out.
 - That a folder which is put in a store's place isn't harmed by a command that's still running.
-- That the manifest reads back, that a file which is cut short or emptied is reported as damage, and that a store from before the manifest is read and upgraded.
+- That a leftover journal is found, that the manifest reads back, that a file which is cut short or emptied is reported as damage, and that a store from before the manifest is read and upgraded.
 
 ## What's checked as it runs
 Whenever a page, the manifest or the journal is read from the disk, its checksum is checked. A page also has to be the copy that the manifest lists, and a journal mustn't be older than the manifest or the first page, so an older copy of either is reported as damage. So is a backup's `pages` beside a later journal that doesn't fit it. If the manifest is put back too, along with every page that a command reads, that's a restored backup, and the command answers from it.
