@@ -68,4 +68,4 @@ These are proved of the calls that are made to the disk:
 - That a leftover journal is found, that the manifest reads back, that a file which is cut short or emptied is reported as damage, and that a store from before the manifest is read and upgraded.
 
 ## What's checked as it runs
-Whenever a page, the manifest or the journal is read from the disk, its checksum is checked. A page also has to be the copy that the manifest lists, and a journal mustn't be older than the manifest or the first page, so an older copy of either is reported as damage. So is a backup's `pages` beside a later journal that doesn't fit it. If the manifest is put back too, along with every page that a command reads, that's a restored backup, and the command answers from it.
+Whenever a page, the manifest or the journal is read from the disk, its checksum is checked. A page also has to be the copy that the manifest lists, and a journal mustn't be older than the manifest or the first page, so an older copy of either is reported as damage. So is a backup's `pages` beside a later journal that doesn't fit it. If the manifest is put back too, along with every page that a command reads, that's a restored backup, and the command answers from it. An older journal can pass for one too, if a crash has spoiled both the manifest and the first page.
