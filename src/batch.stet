@@ -52,3 +52,12 @@ test parse_entry {
 expect parse("\u{feff}# plan\r\n\r\nadd a\r\n") == [Line { number: 3, entry: :add("a") }]
 expect parse("add a\nremove a") fails BadLine { number: 2, .. }
 expect parse([0xff]) fails BadLine { number: 1, problem: "it isn't UTF-8" }
+
+test "any two names read back from the lines that export writes" (one: Text, other: Text) {
+  edge = each("", "-", ">", "#", "add ", "\u{feff}")
+  first = parse_name("{edge}{one}{edge}") else return
+  second = parse_name("{edge}{other}{edge}") else return
+  constraint = Constraint { first, second }
+  expect parse("add {first}\nlink {constraint}\n").map(line => line.entry)
+    == [Entry.add(first), :link(constraint)]
+}

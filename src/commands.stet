@@ -87,6 +87,29 @@ pub fn why(edit records: Records, constraint: Constraint) -> Reply {
   }
 }
 
+pub fn links(edit records: Records, name: Name) -> Reply {
+  at = records.position_named(name)
+  var text = ""
+  for stored in constraints.links_naming(edit records, at) {
+    text.add("{constraints.with_names(edit records, stored)}\n")
+  }
+
+  Reply { text }
+}
+
+// Every link points forward in the order of the `add` lines, so loading them moves nothing.
+pub fn export(edit records: Records) -> Reply {
+  var add_lines = "", link_lines = ""
+  for at in 1..=records.movement_count() {
+    add_lines.add("add {records.name_at(at)}\n")
+    for stored in constraints.links_from(edit records, at) {
+      link_lines.add("link {constraints.with_names(edit records, stored)}\n")
+    }
+  }
+
+  Reply { text: add_lines + link_lines }
+}
+
 pub fn check(edit records: Records) -> Reply {
   audit.check(edit records)
   Reply { text: "ok: {counts(records.movement_count(), records.link_count())}\n" }

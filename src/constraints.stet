@@ -121,6 +121,23 @@ pub fn closed_loop(edit records: Records, constraint: Constraint) -> Chain? {
   }
 }
 
+// Returns the stored links that start at this position, in listing order. That's by the first
+// movement's position, and then by the second's.
+pub fn links_from(edit records: Records, first: Position) -> List<Link> {
+  records.neighbors(first, :forward).sorted().map(second => Link { first, second })
+}
+
+// Returns the stored links that end or start at this position, in listing order.
+pub fn links_naming(edit records: Records, position: Position) -> List<Link> {
+  earlier = records.neighbors(position, :backward).sorted()
+  earlier.map(first => Link { first, second: position }) + links_from(edit records, position)
+}
+
+// Returns the names of the link's two movements.
+pub fn with_names(edit records: Records, link: Link) -> Chain {
+  chain_at(edit records, [link.first, link.second])
+}
+
 fn look_up(edit records: Records, constraint: Constraint) -> Link {
   claim records.has_only_read_since(old records)
 

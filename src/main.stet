@@ -45,6 +45,8 @@ type Command =
   | position(name: Name)  // show where a movement is
   | forces(first: Name, second: Name)  // say whether FIRST has to come before SECOND
   | why(first: Name, second: Name)  // show the loop for which that link is refused
+  | links(name: Name)  // list the constraints that name a movement
+  | export  // list every movement and constraint, as input for load
   | check  // verify every page, position and constraint
 
 type Names = List<Name> where it.size > 0
@@ -68,7 +70,7 @@ fn access_for(command: Command) -> Access {
   match command {
     :init => :create
     :add(_) | :link(_, _) | :load => :write
-    :scan(_) | :position(_) | :forces(_, _) | :why(_, _) | :check => :read
+    :scan(_) | :position(_) | :forces(_, _) | :why(_, _) | :links(_) | :export | :check => :read
   }
 }
 
@@ -101,6 +103,8 @@ fn run(folder: Path, command: Command) -> Reply {
     :position(name) => commands.position(edit store, name)
     :forces(first, second) => commands.forces(edit store, Constraint { first, second })
     :why(first, second) => commands.why(edit store, Constraint { first, second })
+    :links(name) => commands.links(edit store, name)
+    :export => commands.export(edit store)
     :check => commands.check(edit store)
   }
 

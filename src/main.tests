@@ -98,6 +98,25 @@ test "load saves nothing if a line has a mistake" with scenarios {
   })
 }
 
+// The links are entered in neither listing order nor its reverse, and the order ends as a d c b e.
+const junction_plan = "link d -> b\nlink c -> b\nlink a -> c\nlink c -> e\nlink d -> c\n"
+
+test "links and export list constraints by position, and write nothing" with scenarios {
+  with_store(() => {
+    expect run_command("db links c") == printed("")
+    expect run_command("db links x") == failed(2, "there's no movement named \"x\"")
+    expect run_command("db load", input: junction_plan).exit_code == 0
+    stop_in_first_write("db link a e")
+    before = pages_file()
+
+    expect run_command("db links c") == printed("a -> c\nd -> c\nc -> b\nc -> e\n")
+    adds = "add a\nadd d\nadd c\nadd b\nadd e\n"
+    links = "link a -> c\nlink a -> e\nlink d -> c\nlink d -> b\nlink c -> b\nlink c -> e\n"
+    expect run_command("db export") == printed(adds + links)
+    expect pages_file() == before
+  })
+}
+
 test "a wrong request exits with 2" with scenarios {
   with_store(() => {
     expect run_command("db position x") == failed(2, "there's no movement named \"x\"")
