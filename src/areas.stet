@@ -9,7 +9,11 @@ import ./manifest
 import ./pager { Access, Pager }
 
 // Page 0 begins with this, and the Layout follows. Change its number if a record's fields change.
-const signature = "stored order of events 2\n"
+const format_2_signature = "stored order of events 2\n"
+
+// Format 3 may have records that are marked as removed, and their Counts follow the Layout. Earlier
+// builds refuse it, so it's only used once something has been removed.
+const format_3_signature = "stored order of events 3\n"
 
 // Format 1 has the same pages, but no manifest. The first command that writes upgrades it.
 const format_1_signature = "stored order of events 1\n"
@@ -28,6 +32,13 @@ data Layout { areas: List<Allocation> } where areas.size == Area.all.size
 
 Layout is Bytes { is_saved = true }
 
+pub data Counts { movements: Size = 0, links: Size = 0 }
+
+Counts is Bytes { is_saved = true }
+
+// What page 0 holds.
+data Header { layout: Layout, removed: Counts }
+
 // Proofs can't see into the file. So `supposed` stands for the words that it holds, and follows
 // each write, and `reads_agree` says that every word so far has been read as that has it. Claims
 // are proved for any `supposed`, which includes the true one, so it doesn't matter that it starts
@@ -35,7 +46,8 @@ Layout is Bytes { is_saved = true }
 pub type Areas {
   pages: Pager,
   layout: Layout,
-  has_new_layout: Bool,
+  pub readonly removed: Counts = Counts {},
+  has_new_header: Bool,
   supposed: ProofOnly<SpecMap<(Area, Int), Size>> = proof_only(SpecMap()),
   pub readonly reads_agree: ProofOnly<Bool> = proof_only(true),
 }
@@ -68,23 +80,37 @@ pub spec fn Areas.has_only_changed(self, changed: [Area], earlier: Areas) -> Boo
 pub fn open(folder: Path, access: Access) -> Areas {
   var pages = pager.open(folder, access)
   if pages.page_count() > 0 {
-    layout = pages.read_page(0, page => decode_layout(page)) else fail NotAStore {}
-    layout.check_page_count(pages.page_count())
-    layout.check_is_latest(pages)
+    header = pages.read_page(0, page => decode_header(page)) else fail NotAStore {}
+    header.layout.check_page_count(pages.page_count())
+    header.check_is_latest(pages)
     is_format_1 = pages.read_page(0, page => page.starts_with(format_1_signature))
     if not is_format_1 and not pages.had_manifest { fail manifest.lost() }
-    return Areas { pages, layout, has_new_layout: is_format_1 }
+    return Areas {
+      pages,
+      layout: header.layout,
+      removed: header.removed,
+      has_new_header: is_format_1,
+    }
   }
 
   if access is not :create { fail NotAStore {} }
   _ = pages.allocate(1)
-  Areas { pages, layout: Layout { areas: Area.all.map(_ => Allocation {}) }, has_new_layout: true }
+  Areas { pages, layout: Layout { areas: Area.all.map(_ => Allocation {}) }, has_new_header: true }
 }
 
-fn decode_layout(page: [u8]) -> Layout? {
-  if not page.starts_with(signature) and not page.starts_with(format_1_signature) { return none }
+fn Header.encode(self) -> List<u8> {
+  if @removed == Counts {} { return concat([format_2_signature, bytes.encode(@layout)]) }
+  concat([format_3_signature, bytes.encode(@layout), bytes.encode(@removed)])
+}
+
+fn decode_header(page: [u8]) -> Header? {
+  signature = try [format_1_signature, format_2_signature, format_3_signature].first_where(
+    known => page.starts_with(known)
+  )
   var at = signature.size
-  bytes.try_decode_at<Layout>(page, edit at)
+  layout = try bytes.try_decode_at<Layout>(page, edit at)
+  if signature != format_3_signature { return Header { layout, removed: Counts {} } }
+  Header { layout, removed: try bytes.try_decode_at<Counts>(page, edit at) }
 }
 
 // If the file has lost its last pages, their numbers would be given out again, to another area.
@@ -95,13 +121,17 @@ fn Layout.check_page_count(self, found: Size) {
   }
 }
 
-// Every change makes an area grow, and none ever shrinks. So the file's own page 0 shows that a
-// journal is too old, even after a crash has cut off the manifest.
-fn Layout.check_is_latest(self, pages: Pager) {
+// Every change makes an area or a count of removals grow, and none ever shrinks. So the file's own
+// page 0 shows that a journal is too old, even after a crash has cut off the manifest.
+fn Header.check_is_latest(self, pages: Pager) {
   page = pages.copy_in_file(0) else return
-  written = decode_layout(page) else return
-  for index, area in written.areas {
-    if area.size > @areas[index].size { fail journal.outdated() }
+  written = decode_header(page) else return
+  for index, area in written.layout.areas {
+    if area.size > @layout.areas[index].size { fail journal.outdated() }
+  }
+
+  if written.removed.movements > @removed.movements or written.removed.links > @removed.links {
+    fail journal.outdated()
   }
 }
 
@@ -109,12 +139,18 @@ pub fn Areas.commit(take self) {
   // Page 0 holds no record.
   claim before Pager.change_page(_, number, _) { number == 0 }
 
-  if @has_new_layout {
-    header = concat([signature, bytes.encode(@layout)])
+  if @has_new_header {
+    header = Header { layout: @layout, removed: @removed }.encode()
     @pages.change_page(0, (edit page) => page[..header.size].copy_from(header))
   }
 
   @pages.commit()
+}
+
+pub fn Areas.count_removed(edit self, more: Counts) {
+  @has_new_header = true
+  @removed.movements += more.movements
+  @removed.links += more.links
 }
 
 pub fn Areas.verify_pages(edit self) { @pages.verify_pages() }
@@ -192,7 +228,7 @@ pub fn Areas.append_bytes(edit self, area: Area, added: [u8]) -> Size {
 
 // Adds zeros at the end, and returns where they start.
 fn Areas.grow(edit self, area: Area, byte_count: Size) -> Size {
-  @has_new_layout = true
+  @has_new_header = true
   edit allocation = @layout.areas[Int(area)]
   start = allocation.size
   allocation.size += byte_count

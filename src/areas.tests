@@ -66,6 +66,24 @@ fn expect_words(edit areas: Areas, model: Map<Area, List<Size>>) {
   }
 }
 
+test "a store stays in format 2 until something is removed, and then in format 3" {
+  var areas = open("db", :create)
+  areas.append_words(:order, [7])
+  areas.commit()
+  expect Fs.files["db/pages"].starts_with("stored order of events 2\n")
+
+  removed = each(Counts { movements: 1 }, Counts { links: 1 })
+  var remover = open("db", :write)
+  remover.count_removed(removed)
+  remover.commit()
+
+  var later = open("db", :write)
+  later.append_words(:order, [8])
+  later.commit()
+  expect Fs.files["db/pages"].starts_with("stored order of events 3\n")
+  expect open("db", :read).removed == removed
+}
+
 test "a file with no signature isn't a store" {
   _ = pager.open("db", :create)
   expect open("db", :read) fails NotAStore {}
