@@ -6,7 +6,7 @@ import ./records { Records, UnknownMovement }
 // Fails with the first damage that it finds.
 pub fn check(edit records: Records) {
   records.verify_pages()
-  for position in 1..=records.movement_count() { check_movement(edit records, position) }
+  for position in 1..=records.last_position() { check_movement(edit records, position) }
   check_links(edit records)
 }
 
@@ -23,7 +23,7 @@ fn check_movement(edit records: Records, position: Position) {
 
 fn check_links(edit records: Records) {
   var forward = Set<(Position, Position)>(), backward = Set<(Position, Position)>()
-  for position in 1..=records.movement_count() {
+  for position in 1..=records.last_position() {
     for second in records.neighbors(position, :forward) { forward.add((position, second)) }
     for first in records.neighbors(position, :backward) { backward.add((first, position)) }
   }

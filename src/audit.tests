@@ -3,6 +3,8 @@ import ./areas { Area }
 
 with Fs, Disk, FileInfo, FileControl = FakeDisk.new()
 
+const mark = 1 << 55
+
 // Saves the movements a and b, with the constraint a -> b.
 fn save_sample() {
   var store = records.open("db", :create)
@@ -52,4 +54,10 @@ test "a name that the index has lost is found" {
 test "a huge number in a record is found, and causes no panic" {
   (area, words) = each((Area.order, 2), (Area.movements, 6), (Area.links, 4), (Area.name_ends, 2))
   expect finding([(area, each(0..words), 1 << 56)]) is not none
+}
+
+test "a link that's marked as removed at one end, or isn't counted as removed, is found" {
+  both: List<(Area, Size, Size)> = [(:links, 0, mark + 1), (:links, 2, mark)]
+  expect finding(each(both[..1], both[1..], both[..]))
+    == "a constraint is repeated, or is missing from a movement's list"
 }

@@ -1,4 +1,5 @@
 // What each command does within its transaction, and how it words its reply.
+import ./areas { Counts }
 import ./audit
 import ./batch { BadLine, Line }
 import ./constraints { Chain, Constraint }
@@ -24,9 +25,9 @@ pub fn position(edit records: Records, name: Name) -> Reply {
 }
 
 pub fn scan(edit records: Records, from: Int, to: Int?) -> Reply {
-  count = records.movement_count()
+  last = records.last_position()
   var text = ""
-  for at in from..=min(to else count, count) { text.add(row(at, records.name_at(at))) }
+  for at in from..=min(to else last, last) { text.add(row(at, records.name_at(at))) }
 
   Reply { text }
 }
@@ -48,9 +49,18 @@ pub fn link(edit records: Records, constraint: Constraint) -> Reply {
   }
 }
 
+pub fn unlink(edit records: Records, constraint: Constraint) -> Reply {
+  was_there = constraints.remove(edit records, constraint)
+  var text = if was_there { "removed: {constraint}\n" } else { not_there("{constraint}") }
+  remaining = constraints.forcing_chain(edit records, constraint) catch UnknownMovement(_) { none }
+  if remaining is some(chain) { text.add("still forced: {chain}\n") }
+
+  Reply { text }
+}
+
 // Reports each refused constraint and carries on, but fails at a movement that doesn't exist.
 pub fn load(edit records: Records, lines: [Line]) -> Reply {
-  (old_movements, old_links) = (records.movement_count(), records.link_count())
+  added_before = records.ever_added()
   var text = "", refused = 0
   for line in lines {
     match line.entry {
@@ -68,7 +78,7 @@ pub fn load(edit records: Records, lines: [Line]) -> Reply {
     }
   }
 
-  added = counts(records.movement_count() - old_movements, records.link_count() - old_links)
+  added = counts(records.ever_added(), minus: added_before)
   text.add("added {added}; refused {refused.with_commas()}\n")
   Reply { text, is_no: refused > 0 }
 }
@@ -100,7 +110,7 @@ pub fn links(edit records: Records, name: Name) -> Reply {
 // Every link points forward in the order of the `add` lines, so loading them moves nothing.
 pub fn export(edit records: Records) -> Reply {
   var add_lines = "", link_lines = ""
-  for at in 1..=records.movement_count() {
+  for at in 1..=records.last_position() {
     add_lines.add("add {records.name_at(at)}\n")
     for stored in constraints.links_from(edit records, at) {
       link_lines.add("link {constraints.with_names(edit records, stored)}\n")
@@ -112,16 +122,18 @@ pub fn export(edit records: Records) -> Reply {
 
 pub fn check(edit records: Records) -> Reply {
   audit.check(edit records)
-  Reply { text: "ok: {counts(records.movement_count(), records.link_count())}\n" }
+  Reply { text: "ok: {counts(records.ever_added(), minus: records.ever_removed())}\n" }
 }
 
-fn counts(movement_count: Int, link_count: Int) -> Text {
-  movements = movement_count.with_noun("movement", "movements")
-  "{movements}, {link_count.with_noun("constraint", "constraints")}"
+fn counts(total: Counts, minus: Counts) -> Text {
+  movements = (total.movements - minus.movements).with_noun("movement", "movements")
+  "{movements}, {(total.links - minus.links).with_noun("constraint", "constraints")}"
 }
 
 fn refusal(constraint: Constraint, chain: Chain) -> Text {
   "refused: {constraint} would close the loop {chain}\n"
 }
+
+fn not_there(missing: Str) -> Text { "not there: {missing}\n" }
 
 fn row(at: Position, name: Str) -> Text { "{at} {name}\n" }

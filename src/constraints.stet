@@ -67,7 +67,7 @@ fn insert(edit records: Records, link: Link) -> Outcome {
 
   proof model.every_position_is_taken(before)
   (first, second) = (records.movement_at(link.first), records.movement_at(link.second))
-  if records.has_link(first, second) { return :already_there }
+  if records.find_link(first, second) is not none { return :already_there }
   prove identical(records.model(), before)
 
   match decide(edit records, link) {
@@ -93,6 +93,13 @@ fn store(edit records: Records, first: Id, second: Id, moves: Moves) {
 
   records.renumber(moves)
   records.add_link(first, second)
+}
+
+// Returns false if the constraint isn't stored, or either name is unknown.
+pub fn remove(edit records: Records, constraint: Constraint) -> Bool {
+  first = records.movement_named(constraint.first) else return false
+  second = records.movement_named(constraint.second) else return false
+  records.remove_link(first, second)
 }
 
 // Returns a shortest chain of stored constraints that implies this one.

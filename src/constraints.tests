@@ -26,7 +26,7 @@ fn expect_shortest_chain(accepted: [Constraint], chain: [Text], from: Text, to: 
 }
 
 fn scan(edit store: Records) -> List<Text> {
-  List.filled_by(store.movement_count(), index => store.name_at(index + 1))
+  List.filled_by(store.last_position(), index => store.name_at(index + 1))
 }
 
 fn places(order: [Text]) -> Map<Text, Int> {
@@ -81,8 +81,8 @@ test "the store agrees with a plain list, as it grows and is reopened" (seed: u3
   var rng = random.new(seed), accepted = List<Constraint>()
   for _ in 0..4 {
     var store = records.open("db", :create)
-    for _ in 0..4 { _ = store.add_movement("m{store.movement_count()}") }
-    count = store.movement_count()
+    for _ in 0..4 { _ = store.add_movement("m{store.last_position()}") }
+    count = store.last_position()
     for _ in 0..count {
       constraint = Constraint { first: "m{rng.below(count)}", second: "m{rng.below(count)}" }
       add_and_compare(edit store, edit accepted, constraint)
@@ -100,8 +100,8 @@ test "the store agrees with a plain list when its records and lists cross pages"
   for _ in 0..4 {
     var store = records.open("db", :create)
     expect_same_links(edit store, accepted)
-    for _ in 0..150 { _ = store.add_movement("m{store.movement_count()}") }
-    count = store.movement_count()
+    for _ in 0..150 { _ = store.add_movement("m{store.last_position()}") }
+    count = store.last_position()
     for _ in 0..150 {
       // The junctions gain links all along, so their lists run through every page of links.
       (one, other) = ("m{rng.below(count)}", "m{rng.below(count)}")

@@ -25,11 +25,12 @@ claim never uses files except [
   io.File.lock,
 ]
 
-// A record is only written by the first two of these, which are proved to keep the store sound. The
-// third writes page 0.
+// The last of these writes page 0. A record is only written by the others, which are proved to keep
+// the store sound.
 claim never uses pager.Pager.change_page except [
   records.Records.add_movement,
   constraints.insert,
+  records.Records.remove_link,
   areas.Areas.commit,
 ]
 
@@ -40,6 +41,7 @@ type Command =
   | init  // create an empty store
   | add(names: Names)  // add movements at the end of the order
   | link(first: Name, second: Name)  // require FIRST to come before SECOND
+  | unlink(first: Name, second: Name)  // take that constraint back
   | load  // apply the `add NAME` and `link FIRST -> SECOND` lines on standard input
   | scan(Stretch)  // list the movements in order
   | position(name: Name)  // show where a movement is
@@ -69,17 +71,19 @@ const exit_storage_failed: u8 = 3
 fn access_for(command: Command) -> Access {
   match command {
     :init => :create
-    :add(_) | :link(_, _) | :load => :write
+    :add(_) | :link(_, _) | :unlink(_, _) | :load => :write
     :scan(_) | :position(_) | :forces(_, _) | :why(_, _) | :links(_) | :export | :check => :read
   }
 }
 
 fn run(folder: Path, command: Command) -> Reply {
-  claim if succeeds and command is :init | :add(_) | :link(_, _) | :load {
+  claim if succeeds and command is :init | :add(_) | :link(_, _) | :unlink(_, _) | :load {
     pager.Pager.commit returned _
   }
 
-  claim before pager.Pager.commit(_) { command is :init | :add(_) | :link(_, _) | :load }
+  claim before pager.Pager.commit(_) {
+    command is :init | :add(_) | :link(_, _) | :unlink(_, _) | :load
+  }
 
   // A movement or a constraint that was only half stored is never committed.
   claim before pager.Pager.commit(_) {
@@ -98,6 +102,7 @@ fn run(folder: Path, command: Command) -> Reply {
     :init => Reply {}
     :add(added) => commands.add(edit store, added)
     :link(first, second) => commands.link(edit store, Constraint { first, second })
+    :unlink(first, second) => commands.unlink(edit store, Constraint { first, second })
     :load => commands.load(edit store, lines)
     :scan(stretch) => commands.scan(edit store, stretch.from, stretch.to)
     :position(name) => commands.position(edit store, name)

@@ -76,6 +76,46 @@ test "a movement forces another by constraints, and not just by coming first" wi
   })
 }
 
+test "unlink takes back one constraint, and says whether it's still forced" with scenarios {
+  with_store(() => {
+    for pair in ["a c", "a e", "c e"] { expect run_command("db link {pair}").exit_code == 0 }
+    expect run_command("db unlink a e") == printed("removed: a -> e\nstill forced: a -> c -> e\n")
+    expect run_command("db unlink a e") == printed("not there: a -> e\nstill forced: a -> c -> e\n")
+    expect run_command("db unlink c e") == printed("removed: c -> e\n")
+    expect run_command("db forces a e") == printed("no\n", 1)
+    expect run_command("db links e") == printed("")
+    expect run_command("db check") == printed("ok: 5 movements, 1 constraint\n")
+  })
+}
+
+test "a constraint that was taken back refuses and moves nothing, and can be entered again"
+    with scenarios {
+  with_store(() => {
+    for command in ["link a c", "link a e", "unlink a c", "unlink a e"] {
+      expect run_command("db {command}").exit_code == 0
+    }
+
+    expect run_command("db link e a")
+      == printed("added: e -> a\nmoved from 5 to 1: e\nmoved from 1 to 5: a\n")
+    expect run_command("db link a c")
+      == printed("added: a -> c\nmoved from 5 to 3: a\nmoved from 3 to 5: c\n")
+    expect run_command("db check") == printed("ok: 5 movements, 2 constraints\n")
+  })
+}
+
+test "taking back what isn't there writes nothing" with scenarios {
+  with_store(() => {
+    expect run_command("db link a b").exit_code == 0
+    before = pages_file()
+    for (first, second) in [("b", "a"), ("a", "a"), ("a", "x"), ("x", "a")] {
+      expect run_command("db unlink {first} {second}")
+        == printed("not there: {first} -> {second}\n")
+    }
+
+    expect pages_file() == before
+  })
+}
+
 test "load reports refusals, and saves the rest" with scenarios {
   with_store(() => {
     plan = "# Friday\nadd IC 7\nlink IC 7 -> e\nlink e -> IC 7\nlink b -> a\n"
@@ -202,6 +242,7 @@ table Concurrent | arguments: Str {
   add_y          | "db add y"
   link           | "db link d b"
   opposite_link  | "db link b d"
+  unlink         | "db unlink d b"
   load           | "db load"
   scan           | "db scan"
 }

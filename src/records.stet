@@ -6,7 +6,10 @@
 //              the next older link in that direction from the same movement
 //
 // Links are numbered from 1, and 0 ends a list. They hold ids, so renumbering never rewrites one.
-import ./areas { Areas }
+//
+// A removed link keeps its place in both lists, with `removed_mark` added to its two ids. To take
+// it out would mean walking the lists, and a busy junction's are long.
+import ./areas { Area, Areas, Counts }
 import ./damage { Damaged }
 import ./graph { Direction, Position }
 import ./model { Model }
@@ -17,14 +20,17 @@ import ./search
 
 part proofs/records
 
-type LinkNumber = Size
+pub type LinkNumber = Size
 
 const no_link = 0
 const movement_words = 3
 const link_words = 4
 
-// A link, as seen from one of its ends.
-data Step { neighbor: Id, next: LinkNumber }
+// No id is this large, since an area holds at most 2^53 words.
+const removed_mark = 1 << 55
+
+// A link, as seen from one of its ends. One that was removed has no neighbor.
+data Step { neighbor: Id?, next: LinkNumber }
 
 // A movement and the position that it's going to.
 data Placement { id: Id, position: Position }
@@ -59,7 +65,14 @@ pub fn Records.commit(take self) { @areas.commit() }
 
 pub fn Records.verify_pages(edit self) { @areas.verify_pages() }
 
-pub fn Records.movement_count(self) -> Size { @areas.word_count(:order) }
+pub fn Records.ever_added(self) -> Counts {
+  Counts { movements: @last_position(), links: @last_link() }
+}
+
+pub fn Records.ever_removed(self) -> Counts { @areas.removed }
+
+// The highest position that has ever been given.
+pub fn Records.last_position(self) -> Position { @areas.word_count(:order) }
 
 // Puts a new movement last. One that's already there stays where it is.
 pub fn Records.add_movement(edit self, name: Name) -> Id {
@@ -76,7 +89,7 @@ pub fn Records.add_movement(edit self, name: Name) -> Id {
   if names.find(edit @areas, name) is some(existing) { return existing }
   id = names.add(edit @areas, name)
   @areas.append_words(:order, [Int(id)])
-  @areas.append_words(:movements, [@movement_count(), no_link, no_link])
+  @areas.append_words(:movements, [@last_position(), no_link, no_link])
   prove if before.is_sound() { @model().is_sound() } by {
     model.new_movement_is_sound(before, @model())
   }
@@ -84,9 +97,7 @@ pub fn Records.add_movement(edit self, name: Name) -> Id {
   id
 }
 
-pub fn Records.movement_named(edit self, name: Str) -> Id {
-  names.find(edit @areas, name) else fail UnknownMovement { name }
-}
+pub fn Records.movement_named(edit self, name: Str) -> Id? { names.find(edit @areas, name) }
 
 pub fn Records.movement_at(edit self, position: Position) -> Id {
   claim @has_only_read_since(old self)
@@ -109,7 +120,7 @@ pub fn Records.position_of(edit self, id: Id) -> Position {
 }
 
 pub fn Records.position_named(edit self, name: Str) -> Position {
-  id = @movement_named(name)
+  id = @movement_named(name) else fail UnknownMovement { name }
   @position_of(id)
 }
 
@@ -183,10 +194,12 @@ fn Records.place(edit self, placements: [Placement]) {
   }
 }
 
-pub fn Records.link_count(self) -> Size { @areas.word_count(:links) / link_words }
+fn Records.last_link(self) -> LinkNumber { @areas.word_count(:links) / link_words }
+
+pub fn Records.link_count(self) -> Int { @last_link() - @areas.removed.links }
 
 pub fn Records.add_link(edit self, first: Id, second: Id) {
-  require @link_count() < model.max_links
+  require @last_link() < model.max_links
   spec before = (old self).model()
   claim (old self).reads_agree() or not @reads_agree()
   claim if succeeds and @reads_agree() and before.is_sound() {
@@ -202,8 +215,8 @@ pub fn Records.add_link(edit self, first: Id, second: Id) {
   older_forward = @newest_link(first, :forward)
   older_backward = @newest_link(second, :backward)
   @areas.append_words(:links, [Int(second), older_forward, Int(first), older_backward])
-  @areas.set_word(:movements, newest_link_word(first, :forward), @link_count())
-  @areas.set_word(:movements, newest_link_word(second, :backward), @link_count())
+  @areas.set_word(:movements, newest_link_word(first, :forward), @last_link())
+  @areas.set_word(:movements, newest_link_word(second, :backward), @last_link())
   proof if @reads_agree()
       and before.is_sound()
       and before.position(Int(first)) < before.position(Int(second)) {
@@ -211,13 +224,35 @@ pub fn Records.add_link(edit self, first: Id, second: Id) {
   }
 }
 
+// Returns false if there's no such link.
+pub fn Records.remove_link(edit self, first: Id, second: Id) -> Bool {
+  link = @find_link(first, second) else return false
+  @mark_link(link)
+  true
+}
+
+fn Records.mark_link(edit self, link: LinkNumber) {
+  @mark(:links, neighbor_word(link, :forward))
+  @mark(:links, neighbor_word(link, :backward))
+  @areas.count_removed(Counts { links: 1 })
+}
+
+fn Records.mark(edit self, area: Area, index: Int) {
+  id = @areas.word(area, index)
+  if id >= removed_mark {
+    fail Damaged { what: "a record that's in use is marked as removed" }
+  }
+
+  @areas.set_word(area, index, id + removed_mark)
+}
+
 // The link would be in both movements' lists, so this walks them together and stops with the
 // shorter. Otherwise each link from a busy junction would cost as much as all of its others.
-pub fn Records.has_link(edit self, first: Id, second: Id) -> Bool {
+pub fn Records.find_link(edit self, first: Id, second: Id) -> LinkNumber? {
   spec stored = (old self).model()
   claim @has_only_read_since(old self)
   claim if succeeds and @reads_agree() and stored.is_sound() {
-    result == stored.has_link(Int(first), Int(second))
+    (result is not none) == stored.has_link(Int(first), Int(second))
   }
 
   var forward = @newest_link(first, :forward), backward = @newest_link(second, :backward)
@@ -234,11 +269,12 @@ pub fn Records.has_link(edit self, first: Id, second: Id) -> Bool {
 
     from_first = @follow(forward, :forward)
     from_second = @follow(backward, :backward)
-    if from_first.neighbor == second or from_second.neighbor == first { return true }
+    if from_first.neighbor == second { return forward }
+    if from_second.neighbor == first { return backward }
     (forward, backward) = (from_first.next, from_second.next)
   }
 
-  false
+  none
 }
 
 // Returns the positions of the movements that are linked to the one at this position.
@@ -267,7 +303,7 @@ pub fn Records.neighbors(edit self, position: Position, direction: Direction) ->
     }
 
     step = @follow(link, direction)
-    found.push(@position_of(step.neighbor))
+    if step.neighbor is some(neighbor) { found.push(@position_of(neighbor)) }
     link = step.next
   }
 
@@ -287,11 +323,11 @@ fn Records.newest_link(edit self, id: Id, direction: Direction) -> LinkNumber {
 fn Records.follow(edit self, link: LinkNumber, direction: Direction) -> Step {
   claim @has_only_read_since(old self)
   claim if succeeds and @reads_agree() {
-    Int(result.neighbor) == @model().target(link, direction)
+    (if result.neighbor is some(id) { Int(id) == @model().target(link, direction) })
       and result.next == @model().older_link(link, direction)
   }
 
-  word = (link - 1) * link_words + 2 * Int(direction)
+  word = neighbor_word(link, direction)
   next = @areas.word(:links, word + 1)
 
   // Each link points to an older one, so even a damaged list comes to an end.
@@ -299,7 +335,15 @@ fn Records.follow(edit self, link: LinkNumber, direction: Direction) -> Step {
     fail Damaged { what: "link {link} doesn't point to an older one" }
   }
 
-  Step { neighbor: Id(@areas.word(:links, word)), next }
+  Step { neighbor: id_unless_removed(@areas.word(:links, word)), next }
+}
+
+fn id_unless_removed(word: Size) -> Id? {
+  if word < removed_mark { Id(word) } else { none }
+}
+
+fn neighbor_word(link: LinkNumber, direction: Direction) -> Int {
+  (link - 1) * link_words + 2 * Int(direction)
 }
 
 fn position_word(id: Id) -> Int { Int(id) * movement_words }
