@@ -6,8 +6,27 @@ import ./records { Records, UnknownMovement }
 // Fails with the first damage that it finds.
 pub fn check(edit records: Records) {
   records.verify_pages()
-  for position in 1..=records.last_position() { check_movement(edit records, position) }
+  check_positions(edit records)
   check_links(edit records)
+}
+
+fn check_positions(edit records: Records) {
+  var gap_count = 0
+  for position in 1..=records.last_position() {
+    if records.removed_from(position) is some(id) {
+      if records.position_of(id) != position {
+        fail Damaged { what: "the movement that was removed from position {position} has another" }
+      }
+
+      gap_count += 1
+    } else {
+      check_movement(edit records, position)
+    }
+  }
+
+  if gap_count != records.ever_removed().movements {
+    fail Damaged { what: "the empty positions don't match the count of removed movements" }
+  }
 }
 
 fn check_movement(edit records: Records, position: Position) {
@@ -24,6 +43,7 @@ fn check_movement(edit records: Records, position: Position) {
 fn check_links(edit records: Records) {
   var forward = Set<(Position, Position)>(), backward = Set<(Position, Position)>()
   for position in 1..=records.last_position() {
+    if records.is_gap(position) { continue }
     for second in records.neighbors(position, :forward) { forward.add((position, second)) }
     for first in records.neighbors(position, :backward) { backward.add((first, position)) }
   }

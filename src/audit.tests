@@ -61,3 +61,12 @@ test "a link that's marked as removed at one end, or isn't counted as removed, i
   expect finding(each(both[..1], both[1..], both[..]))
     == "a constraint is repeated, or is missing from a movement's list"
 }
+
+test "a gap that no removal left is found" {
+  expect finding([(:order, 1, mark + 1)])
+    == "the empty positions don't match the count of removed movements"
+}
+
+test "a gap that names a movement from elsewhere is found" {
+  expect finding([(:order, 1, mark)]) == "the movement that was removed from position 2 has another"
+}

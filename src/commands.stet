@@ -27,7 +27,9 @@ pub fn position(edit records: Records, name: Name) -> Reply {
 pub fn scan(edit records: Records, from: Int, to: Int?) -> Reply {
   last = records.last_position()
   var text = ""
-  for at in from..=min(to else last, last) { text.add(row(at, records.name_at(at))) }
+  for at in from..=min(to else last, last) {
+    if not records.is_gap(at) { text.add(row(at, records.name_at(at))) }
+  }
 
   Reply { text }
 }
@@ -54,6 +56,25 @@ pub fn unlink(edit records: Records, constraint: Constraint) -> Reply {
   var text = if was_there { "removed: {constraint}\n" } else { not_there("{constraint}") }
   remaining = constraints.forcing_chain(edit records, constraint) catch UnknownMovement(_) { none }
   if remaining is some(chain) { text.add("still forced: {chain}\n") }
+
+  Reply { text }
+}
+
+pub fn remove(edit records: Records, removed: [Name]) -> Reply {
+  var text = ""
+  for name in removed {
+    at = records.find_position(name) else {
+      text.add(not_there(name))
+      continue
+    }
+
+    for stored in constraints.links_naming(edit records, at) {
+      text.add("removed: {constraints.with_names(edit records, stored)}\n")
+    }
+
+    records.remove_movement(at)
+    text.add("removed from {at}: {name}\n")
+  }
 
   Reply { text }
 }
@@ -111,6 +132,7 @@ pub fn links(edit records: Records, name: Name) -> Reply {
 pub fn export(edit records: Records) -> Reply {
   var add_lines = "", link_lines = ""
   for at in 1..=records.last_position() {
+    if records.is_gap(at) { continue }
     add_lines.add("add {records.name_at(at)}\n")
     for stored in constraints.links_from(edit records, at) {
       link_lines.add("link {constraints.with_names(edit records, stored)}\n")

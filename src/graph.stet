@@ -1,6 +1,6 @@
 // The terms that the search and the renumbering share. They know a movement only by its position.
 
-// Positions run from 1 to the number of movements, with no gaps.
+// Positions run from 1. One whose movement was removed stays empty, and no link names it.
 pub type Position = Size
 
 // A constraint: `first` has to come before `second`.

@@ -31,6 +31,7 @@ claim never uses pager.Pager.change_page except [
   records.Records.add_movement,
   constraints.insert,
   records.Records.remove_link,
+  records.Records.remove_movement,
   areas.Areas.commit,
 ]
 
@@ -42,6 +43,7 @@ type Command =
   | add(names: Names)  // add movements at the end of the order
   | link(first: Name, second: Name)  // require FIRST to come before SECOND
   | unlink(first: Name, second: Name)  // take that constraint back
+  | remove(names: Names)  // take back movements, with the constraints that name them
   | load  // apply the `add NAME` and `link FIRST -> SECOND` lines on standard input
   | scan(Stretch)  // list the movements in order
   | position(name: Name)  // show where a movement is
@@ -71,23 +73,27 @@ const exit_storage_failed: u8 = 3
 fn access_for(command: Command) -> Access {
   match command {
     :init => :create
-    :add(_) | :link(_, _) | :unlink(_, _) | :load => :write
+    :add(_) | :link(_, _) | :unlink(_, _) | :remove(_) | :load => :write
     :scan(_) | :position(_) | :forces(_, _) | :why(_, _) | :links(_) | :export | :check => :read
   }
 }
 
 fn run(folder: Path, command: Command) -> Reply {
-  claim if succeeds and command is :init | :add(_) | :link(_, _) | :unlink(_, _) | :load {
+  claim if succeeds
+      and command is :init | :add(_) | :link(_, _) | :unlink(_, _) | :remove(_) | :load {
     pager.Pager.commit returned _
   }
 
   claim before pager.Pager.commit(_) {
-    command is :init | :add(_) | :link(_, _) | :unlink(_, _) | :load
+    command is :init | :add(_) | :link(_, _) | :unlink(_, _) | :remove(_) | :load
   }
 
-  // A movement or a constraint that was only half stored is never committed.
+  // A movement or a constraint that was only half stored, or half removed, is never committed.
   claim before pager.Pager.commit(_) {
-    not records.Records.add_movement failed _ and not constraints.insert failed _
+    not records.Records.add_movement failed _
+      and not constraints.insert failed _
+      and not records.Records.remove_link failed _
+      and not records.Records.remove_movement failed _
   }
 
   // The input is read before the store is locked, so that slow typing holds nobody up.
@@ -103,6 +109,7 @@ fn run(folder: Path, command: Command) -> Reply {
     :add(added) => commands.add(edit store, added)
     :link(first, second) => commands.link(edit store, Constraint { first, second })
     :unlink(first, second) => commands.unlink(edit store, Constraint { first, second })
+    :remove(removed) => commands.remove(edit store, removed)
     :load => commands.load(edit store, lines)
     :scan(stretch) => commands.scan(edit store, stretch.from, stretch.to)
     :position(name) => commands.position(edit store, name)

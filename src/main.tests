@@ -103,10 +103,46 @@ test "a constraint that was taken back refuses and moves nothing, and can be ent
   })
 }
 
+test "remove takes a movement's constraints with it, and bridges nothing" with scenarios {
+  with_store(() => {
+    expect run_command("db load", input: junction_plan).exit_code == 0
+    links = "removed: a -> c\nremoved: d -> c\nremoved: c -> b\nremoved: c -> e\n"
+    expect run_command("db remove c c b")
+      == printed("{links}removed from 3: c\nnot there: c\nremoved: d -> b\nremoved from 4: b\n")
+    expect run_command("db forces a e") == printed("no\n", 1)
+    expect run_command("db export") == printed("add a\nadd d\nadd e\n")
+    expect run_command("db check") == printed("ok: 3 movements, 0 constraints\n")
+  })
+}
+
+test "a removed name is unknown, until it's added as a new movement" with scenarios {
+  with_store(() => {
+    for command in ["link a e", "remove e"] { expect run_command("db {command}").exit_code == 0 }
+    for command in ["position e", "links e", "link a e", "link e a", "forces a e", "why e a"] {
+      expect run_command("db {command}") == failed(2, "there's no movement named \"e\"")
+    }
+
+    expect run_command("db unlink a e") == printed("not there: a -> e\n")
+    expect run_command("db add e e") == printed("6 e\n6 e\n")
+    expect run_command("db links e") == printed("")
+  })
+}
+
+test "a gap stays empty when movements cross it, and scan's bounds are positions" with scenarios {
+  with_store(() => {
+    expect run_command("db remove b c") == printed("removed from 2: b\nremoved from 3: c\n")
+    expect run_command("db link e a").exit_code == 0
+    expect run_command("db scan") == printed("1 e\n4 d\n5 a\n")
+    expect run_command("db scan --from 2 --to 4") == printed("4 d\n")
+    expect run_command("db scan --from 2 --to 3") == printed("")
+  })
+}
+
 test "taking back what isn't there writes nothing" with scenarios {
   with_store(() => {
     expect run_command("db link a b").exit_code == 0
     before = pages_file()
+    expect run_command("db remove x") == printed("not there: x\n")
     for (first, second) in [("b", "a"), ("a", "a"), ("a", "x"), ("x", "a")] {
       expect run_command("db unlink {first} {second}")
         == printed("not there: {first} -> {second}\n")
@@ -243,6 +279,7 @@ table Concurrent | arguments: Str {
   link           | "db link d b"
   opposite_link  | "db link b d"
   unlink         | "db unlink d b"
+  remove         | "db remove b d"
   load           | "db load"
   scan           | "db scan"
 }

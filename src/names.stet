@@ -54,8 +54,9 @@ pub fn find(edit areas: Areas, name: Str) -> Id? {
   none
 }
 
-// Gives the next id to a name that `find` didn't find.
-pub fn add(edit areas: Areas, name: Name) -> Id {
+// Gives the next id to a name. If `find` found it, `replaced` has to be that id, which is then
+// never found again.
+pub fn add(edit areas: Areas, name: Name, replaced: Id? = none) -> Id {
   spec count = (old areas).words().count(:name_ends)
   claim areas.has_only_changed([:names, :name_ends, :name_index], old areas)
   claim if succeeds {
@@ -66,7 +67,7 @@ pub fn add(edit areas: Areas, name: Name) -> Id {
   start = areas.append_bytes(:names, name)
   areas.append_words(:name_ends, [start + name.size])
   if 2 * index >= slot_count(areas) { grow_index(edit areas) }
-  insert(edit areas, Slot { hash: hash_of(name), id: Id(index) })
+  insert(edit areas, Slot { hash: hash_of(name), id: Id(index) }, replaced)
   Id(index)
 }
 
@@ -84,13 +85,14 @@ fn grow_index(edit areas: Areas) {
   for slot in filled { insert(edit areas, slot) }
 }
 
-fn insert(edit areas: Areas, slot: Slot) {
+fn insert(edit areas: Areas, slot: Slot, replaced: Id? = none) {
   claim areas.has_only_changed([:name_index], old areas)
 
   count = slot_count(areas)
   for probe in 0..count {
     index = (slot.hash + probe) % count
-    if read_slot(edit areas, index) is none {
+    taken_by = read_slot(edit areas, index)?.id
+    if taken_by is none or taken_by == replaced {
       areas.set_word(:name_index, index * slot_words, slot.hash)
       areas.set_word(:name_index, index * slot_words + 1, Int(slot.id) + 1)
       return

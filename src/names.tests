@@ -28,6 +28,16 @@ test "every name is found again after the index has grown several times" {
   }
 }
 
+test "a name that's added again leads to its newest id, as the index grows" {
+  var written = areas.open("db", :create)
+  for index in 0..600 {
+    name = "train {index % 60}"
+    known = find(edit written, name)
+    expect known == if index < 60 { none } else { Id(index - 60) }
+    expect add(edit written, name, replaced: known) == Id(index)
+  }
+}
+
 test "a name may be longer than a page" {
   var written = areas.open("db", :create)
   long = "ü".repeat(5000)

@@ -8,7 +8,8 @@
 // Links are numbered from 1, and 0 ends a list. They hold ids, so renumbering never rewrites one.
 //
 // A removed link keeps its place in both lists, with `removed_mark` added to its two ids. To take
-// it out would mean walking the lists, and a busy junction's are long.
+// it out would mean walking the lists, and a busy junction's are long. A removed movement keeps its
+// record, and its id in the order is marked in the same way. That position is a gap.
 import ./areas { Area, Areas, Counts }
 import ./damage { Damaged }
 import ./graph { Direction, Position }
@@ -86,8 +87,9 @@ pub fn Records.add_movement(edit self, name: Name) -> Id {
       and @model().movement_count() >= before.movement_count()
   }
 
-  if names.find(edit @areas, name) is some(existing) { return existing }
-  id = names.add(edit @areas, name)
+  known = names.find(edit @areas, name)
+  if known is some(existing) and not @is_removed(existing) { return existing }
+  id = names.add(edit @areas, name, replaced: known)
   @areas.append_words(:order, [Int(id)])
   @areas.append_words(:movements, [@last_position(), no_link, no_link])
   prove if before.is_sound() { @model().is_sound() } by {
@@ -97,7 +99,21 @@ pub fn Records.add_movement(edit self, name: Name) -> Id {
   id
 }
 
-pub fn Records.movement_named(edit self, name: Str) -> Id? { names.find(edit @areas, name) }
+pub fn Records.movement_named(edit self, name: Str) -> Id? {
+  id = try names.find(edit @areas, name)
+  if @is_removed(id) { none } else { id }
+}
+
+fn Records.is_removed(edit self, id: Id) -> Bool {
+  position = @position_of(id)
+  @is_gap(position)
+}
+
+pub fn Records.is_gap(edit self, position: Position) -> Bool { @removed_from(position) is not none }
+
+pub fn Records.removed_from(edit self, position: Position) -> Id? {
+  Id(try Size.of(@areas.word(:order, position - 1) - removed_mark))
+}
 
 pub fn Records.movement_at(edit self, position: Position) -> Id {
   claim @has_only_read_since(old self)
@@ -105,7 +121,8 @@ pub fn Records.movement_at(edit self, position: Position) -> Id {
     1 <= position <= @model().movement_count() and Int(result) == @model().movement_at(position)
   }
 
-  Id(@areas.word(:order, position - 1))
+  id_unless_removed(@areas.word(:order, position - 1))
+    else fail Damaged { what: "a record points to position {position}, which is empty" }
 }
 
 pub fn Records.name_at(edit self, position: Position) -> Text {
@@ -120,7 +137,11 @@ pub fn Records.position_of(edit self, id: Id) -> Position {
 }
 
 pub fn Records.position_named(edit self, name: Str) -> Position {
-  id = @movement_named(name) else fail UnknownMovement { name }
+  @find_position(name) else fail UnknownMovement { name }
+}
+
+pub fn Records.find_position(edit self, name: Str) -> Position? {
+  id = try @movement_named(name)
   @position_of(id)
 }
 
@@ -229,6 +250,24 @@ pub fn Records.remove_link(edit self, first: Id, second: Id) -> Bool {
   link = @find_link(first, second) else return false
   @mark_link(link)
   true
+}
+
+// Removes the movement that's at this position, and its links.
+pub fn Records.remove_movement(edit self, position: Position) {
+  id = @movement_at(position)
+  @mark_list(id, :forward)
+  @mark_list(id, :backward)
+  @mark(:order, position - 1)
+  @areas.count_removed(Counts { movements: 1 })
+}
+
+fn Records.mark_list(edit self, id: Id, direction: Direction) {
+  var link = @newest_link(id, direction)
+  while link != no_link {
+    step = @follow(link, direction)
+    if step.neighbor is not none { @mark_link(link) }
+    link = step.next
+  }
 }
 
 fn Records.mark_link(edit self, link: LinkNumber) {
