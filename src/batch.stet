@@ -1,9 +1,10 @@
-// The input of `load`. Each line is `add NAME`, `link FIRST -> SECOND`, a # comment or blank.
+// The input of `load`. Each line is `add NAME`, `link FIRST -> SECOND`, `unlink FIRST -> SECOND`,
+// `remove NAME`, a # comment or blank.
 import unicode
 import ./constraints { Constraint }
 import ./names { Name }
 
-pub type Entry = add(Name) | link(Constraint)
+pub type Entry = add(Name) | link(Constraint) | unlink(Constraint) | remove(Name)
 pub data Line { number: Int, entry: Entry }
 pub data BadLine { number: Int, problem: Text }
 
@@ -12,6 +13,7 @@ BadLine is Shown {
 }
 
 const byte_order_mark: [u8] = [0xef, 0xbb, 0xbf]
+const forms = "`add NAME`, `link FIRST -> SECOND`, `unlink FIRST -> SECOND` or `remove NAME`"
 
 pub fn parse(input: [u8]) -> List<Line> {
   var lines = List<Line>(), number = 0
@@ -19,8 +21,7 @@ pub fn parse(input: [u8]) -> List<Line> {
     number += 1
     text = unicode.trim(bytes.utf8() else fail BadLine { number, problem: "it isn't UTF-8" })
     if text.is_empty() or text.starts_with("#") { continue }
-    entry = parse_entry(text)
-      else fail BadLine { number, problem: "expected `add NAME` or `link FIRST -> SECOND`" }
+    entry = parse_entry(text) else fail BadLine { number, problem: "expected {forms}" }
     lines.push(Line { number, entry })
   }
 
@@ -28,9 +29,20 @@ pub fn parse(input: [u8]) -> List<Line> {
 }
 
 fn parse_entry(text: Str) -> Entry? {
-  if text.strip_prefix("add ") is some(name) { return :add(try parse_name(name)) }
-  (first, second) = (try text.strip_prefix("link ")).cut_text(names.arrow)
-  :link(Constraint { first: try parse_name(first), second: try parse_name(try second) })
+  (word, rest) = text.cut(' ')
+  operand = try rest
+  match word {
+    "add" => :add(try parse_name(operand))
+    "link" => :link(try parse_constraint(operand))
+    "unlink" => :unlink(try parse_constraint(operand))
+    "remove" => :remove(try parse_name(operand))
+    else => none
+  }
+}
+
+fn parse_constraint(text: Str) -> Constraint? {
+  (first, second) = text.cut_text(names.arrow)
+  Constraint { first: try parse_name(first), second: try parse_name(try second) }
 }
 
 fn parse_name(text: Str) -> Name? {
@@ -42,6 +54,10 @@ test parse_entry {
   "add IC 7 departs" => :add("IC 7 departs")
   "link a b ->  c"   => :link(Constraint { first: "a b", second: "c" })
   "link a-->b"       => :link(Constraint { first: "a-", second: "b" })
+  "unlink a -> b"    => :unlink(Constraint { first: "a", second: "b" })
+  "remove IC 7"      => :remove("IC 7")
+  "unlink a"         => none
+  "remove a -> b"    => none
   "link a > b"       => none
   "link a -> b -> c" => none
   "link -> b"        => none
@@ -50,7 +66,7 @@ test parse_entry {
 }
 
 expect parse("\u{feff}# plan\r\n\r\nadd a\r\n") == [Line { number: 3, entry: :add("a") }]
-expect parse("add a\nremove a") fails BadLine { number: 2, .. }
+expect parse("add a\ndelete a") fails BadLine { number: 2, .. }
 expect parse([0xff]) fails BadLine { number: 1, problem: "it isn't UTF-8" }
 
 test "any two names read back from the lines that export writes" (one: Text, other: Text) {

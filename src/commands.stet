@@ -79,9 +79,10 @@ pub fn remove(edit records: Records, removed: [Name]) -> Reply {
   Reply { text }
 }
 
-// Reports each refused constraint and carries on, but fails at a movement that doesn't exist.
+// Reports each refused constraint and carries on, but fails at a link to a movement that doesn't
+// exist.
 pub fn load(edit records: Records, lines: [Line]) -> Reply {
-  added_before = records.ever_added()
+  (added_before, removed_before) = (records.ever_added(), records.ever_removed())
   var text = "", refused = 0
   for line in lines {
     match line.entry {
@@ -96,7 +97,18 @@ pub fn load(edit records: Records, lines: [Line]) -> Reply {
           refused += 1
         }
       }
+      :unlink(constraint) => {
+        if not constraints.remove(edit records, constraint) { text.add(not_there("{constraint}")) }
+      }
+      :remove(name) => match records.find_position(name) {
+        some(at) => records.remove_movement(at)
+        none => text.add(not_there(name))
+      }
     }
+  }
+
+  if lines.any(line => line.entry is :unlink(_) | :remove(_)) {
+    text.add("removed {counts(records.ever_removed(), minus: removed_before)}\n")
   }
 
   added = counts(records.ever_added(), minus: added_before)

@@ -44,7 +44,7 @@ type Command =
   | link(first: Name, second: Name)  // require FIRST to come before SECOND
   | unlink(first: Name, second: Name)  // take that constraint back
   | remove(names: Names)  // take back movements, with the constraints that name them
-  | load  // apply the `add NAME` and `link FIRST -> SECOND` lines on standard input
+  | load  // apply `add|remove NAME` and `link|unlink FIRST -> SECOND` lines from standard input
   | scan(Stretch)  // list the movements in order
   | position(name: Name)  // show where a movement is
   | forces(first: Name, second: Name)  // say whether FIRST has to come before SECOND

@@ -164,12 +164,44 @@ test "load reports refusals, and saves the rest" with scenarios {
   })
 }
 
+test "load applies removals in order, and counts what's added and removed in both lines"
+    with scenarios {
+  with_store(() => {
+    plan = """
+      add f
+      link a -> f
+      unlink f -> a
+      link f -> a
+      remove x
+      unlink a -> f
+      link f -> a
+      remove f
+      """
+    reply = """
+      not there: f -> a
+      refused: f -> a would close the loop f -> a -> f
+      not there: x
+      removed 1 movement, 2 constraints
+      added 1 movement, 2 constraints; refused 1
+      """
+    expect run_command("db load", input: plan) == printed("{reply}\n", 1)
+    expect run_command("db scan") == printed("2 b\n3 c\n4 d\n5 e\n6 a\n")
+
+    nothing = "0 movements, 0 constraints"
+    expect run_command("db load", input: "unlink a -> f")
+      == printed("not there: a -> f\nremoved {nothing}\nadded {nothing}; refused 0\n")
+  })
+}
+
 test "load saves nothing if a line has a mistake" with scenarios {
   with_store(() => {
     expect run_command("db load", input: "add f\nlink b -> a\nlink a -> x")
       == failed(2, "line 3: there's no movement named \"x\"; nothing was saved")
+    expect run_command("db load", input: "remove b\nlink a -> b")
+      == failed(2, "line 2: there's no movement named \"b\"; nothing was saved")
+    forms = "`add NAME`, `link FIRST -> SECOND`, `unlink FIRST -> SECOND` or `remove NAME`"
     expect run_command("db load", input: "add f\nlink a b")
-      == failed(2, "line 2: expected `add NAME` or `link FIRST -> SECOND`; nothing was saved")
+      == failed(2, "line 2: expected {forms}; nothing was saved")
     expect run_command("db check") == printed("ok: 5 movements, 0 constraints\n")
   })
 }
