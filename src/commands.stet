@@ -7,8 +7,11 @@ import ./graph { Position }
 import ./names { Name }
 import ./records { Records, UnknownMovement }
 
-// `is_no` says that a constraint was refused, or that a question's answer is no.
-pub data Reply { text: Text = "", is_no: Bool = false }
+pub data Reply {
+  text: Text = "",
+  is_no: Bool = false,         // A constraint was refused, or a question's answer is no.
+  is_abandoned: Bool = false,  // The command's changes mustn't be committed.
+}
 
 pub fn add(edit records: Records, added: [Name]) -> Reply {
   var text = ""
@@ -80,8 +83,8 @@ pub fn remove(edit records: Records, removed: [Name]) -> Reply {
 }
 
 // Reports each refused constraint and carries on, but fails at a link to a movement that doesn't
-// exist.
-pub fn load(edit records: Records, lines: [Line]) -> Reply {
+// exist. If it's strict, a refusal abandons every line's change.
+pub fn load(edit records: Records, lines: [Line], is_strict: Bool) -> Reply {
   (added_before, removed_before) = (records.ever_added(), records.ever_removed())
   var text = "", refused = 0
   for line in lines {
@@ -105,6 +108,11 @@ pub fn load(edit records: Records, lines: [Line]) -> Reply {
         none => text.add(not_there(name))
       }
     }
+  }
+
+  if is_strict and refused > 0 {
+    text.add("nothing was saved; refused {refused.with_commas()}\n")
+    return Reply { text, is_no: true, is_abandoned: true }
   }
 
   if lines.any(line => line.entry is :unlink(_) | :remove(_)) {

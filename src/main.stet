@@ -44,7 +44,7 @@ type Command =
   | link(first: Name, second: Name)  // require FIRST to come before SECOND
   | unlink(first: Name, second: Name)  // take that constraint back
   | remove(names: Names)  // take back movements, with the constraints that name them
-  | load  // apply `add|remove NAME` and `link|unlink FIRST -> SECOND` lines from standard input
+  | load(Loading)  // apply `add|remove NAME` and `link|unlink FIRST -> SECOND` lines from stdin
   | scan(Stretch)  // list the movements in order
   | position(name: Name)  // show where a movement is
   | forces(first: Name, second: Name)  // say whether FIRST has to come before SECOND
@@ -55,6 +55,10 @@ type Command =
 
 type Names = List<Name> where it.size > 0
 type Bound = Int where it >= 1
+
+data Loading {
+  strict: Bool,  // save nothing if any link is refused
+}
 
 data Stretch {
   from: Bound = 1,  // the first position to list
@@ -73,19 +77,23 @@ const exit_storage_failed: u8 = 3
 fn access_for(command: Command) -> Access {
   match command {
     :init => :create
-    :add(_) | :link(_, _) | :unlink(_, _) | :remove(_) | :load => :write
+    :add(_) | :link(_, _) | :unlink(_, _) | :remove(_) | :load(_) => :write
     :scan(_) | :position(_) | :forces(_, _) | :why(_, _) | :links(_) | :export | :check => :read
   }
 }
 
 fn run(folder: Path, command: Command) -> Reply {
   claim if succeeds
-      and command is :init | :add(_) | :link(_, _) | :unlink(_, _) | :remove(_) | :load {
-    pager.Pager.commit returned _
+      and command is :init | :add(_) | :link(_, _) | :unlink(_, _) | :remove(_) | :load(_) {
+    if command is :load(loading) and loading.strict and result.is_no {
+      pager.Pager.commit never called
+    } else {
+      pager.Pager.commit returned _
+    }
   }
 
   claim before pager.Pager.commit(_) {
-    command is :init | :add(_) | :link(_, _) | :unlink(_, _) | :remove(_) | :load
+    command is :init | :add(_) | :link(_, _) | :unlink(_, _) | :remove(_) | :load(..)
   }
 
   // A movement or a constraint that was only half stored, or half removed, is never committed.
@@ -97,7 +105,7 @@ fn run(folder: Path, command: Command) -> Reply {
   }
 
   // The input is read before the store is locked, so that slow typing holds nobody up.
-  lines = if command is :load { batch.parse(io.read_stdin()) } else { List<Line>() }
+  lines = if command is :load(_) { batch.parse(io.read_stdin()) } else { List<Line>() }
 
   access = access_for(command)
   var store = records.open(folder, access) catch io.Error { reason: :missing, .. } {
@@ -110,7 +118,7 @@ fn run(folder: Path, command: Command) -> Reply {
     :link(first, second) => commands.link(edit store, Constraint { first, second })
     :unlink(first, second) => commands.unlink(edit store, Constraint { first, second })
     :remove(removed) => commands.remove(edit store, removed)
-    :load => commands.load(edit store, lines)
+    :load(loading) => commands.load(edit store, lines, loading.strict)
     :scan(stretch) => commands.scan(edit store, stretch.from, stretch.to)
     :position(name) => commands.position(edit store, name)
     :forces(first, second) => commands.forces(edit store, Constraint { first, second })
@@ -120,7 +128,7 @@ fn run(folder: Path, command: Command) -> Reply {
     :check => commands.check(edit store)
   }
 
-  if access is not :read {
+  if access is not :read and not reply.is_abandoned {
     store.commit() catch cause { fail CommitFailed { cause: "{cause}" } }
   }
 

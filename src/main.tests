@@ -193,6 +193,104 @@ test "load applies removals in order, and counts what's added and removed in bot
   })
 }
 
+test "a strict load saves an overtaking only if every link is accepted" with scenarios {
+  with_store(() => {
+    for pair in ["a b", "c d"] { expect run_command("db link {pair}").exit_code == 0 }
+    before = pages_file()
+    plan = "unlink a -> b\nlink b -> a\nlink d -> c\n"
+    reply = """
+      refused: d -> c would close the loop d -> c -> d
+      refused: e -> e would close the loop e -> e
+      nothing was saved; refused 2
+      """
+    expect run_command("db load --strict", input: "{plan}link e -> e") == printed("{reply}\n", 1)
+    expect pages_file() == before and read_file_bytes("db/journal") is none
+
+    swapped = "0 movements, 2 constraints"
+    expect run_command("db load --strict", input: "remove x\nunlink c -> d\n{plan}")
+      == printed("not there: x\nremoved {swapped}\nadded {swapped}; refused 0\n")
+    expect run_command("db scan") == printed("1 b\n2 a\n3 d\n4 c\n5 e\n")
+  })
+}
+
+test "a planner corrects a timetable, and exports what's left" with scenarios {
+  with_store(() => {
+    expect run_command("plan init") == CommandResult {}
+    timetable = """
+      add freight
+      add local
+      add express
+      add night mail
+      add shunt
+      add parcels
+      link local -> shunt
+      link freight -> local
+      link local -> express
+      link freight -> express
+      link express -> night mail
+      link shunt -> parcels
+      link freight -> parcels
+      """
+    expect run_command("plan load", input: timetable)
+      == printed("added 6 movements, 7 constraints; refused 0\n")
+
+    overtaking = """
+      unlink freight -> express
+      remove parcels
+      link express -> freight
+      remove ghost
+      add relief
+      """
+    refusal = """
+      refused: express -> freight would close the loop express -> freight -> local -> express
+      not there: ghost
+      nothing was saved; refused 1
+      """
+    expect run_command("plan load --strict", input: overtaking) == printed("{refusal}\n", 1)
+    expect run_command("plan unlink freight express")
+      == printed("removed: freight -> express\nstill forced: freight -> local -> express\n")
+
+    removals = """
+      removed: freight -> local
+      removed: local -> express
+      removed: local -> shunt
+      removed from 2: local
+      not there: ghost
+      removed: shunt -> parcels
+      removed from 5: shunt
+      """
+    expect run_command("plan remove local ghost shunt") == printed("{removals}\n")
+
+    correction = """
+      remove parcels
+      unlink freight -> local
+      add local
+      link freight -> local
+      link express -> local
+      link night mail -> freight
+      """
+    summary = """
+      not there: freight -> local
+      removed 1 movement, 1 constraint
+      added 1 movement, 3 constraints; refused 0
+      """
+    expect run_command("plan load", input: correction) == printed("{summary}\n")
+    expect run_command("plan scan --from 2") == printed("3 night mail\n4 freight\n7 local\n")
+
+    exported = """
+      add express
+      add night mail
+      add freight
+      add local
+      link express -> night mail
+      link express -> local
+      link night mail -> freight
+      link freight -> local
+      """
+    expect run_command("plan export") == printed("{exported}\n")
+  })
+}
+
 test "load saves nothing if a line has a mistake" with scenarios {
   with_store(() => {
     expect run_command("db load", input: "add f\nlink b -> a\nlink a -> x")
