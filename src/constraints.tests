@@ -1,6 +1,9 @@
 // Compares the store with a plain list of the constraints that it has accepted.
 import random
 import system { FakeDisk }
+import ./audit
+import ./batch
+import ./commands
 
 with Fs, Disk, FileInfo, FileControl = FakeDisk.new()
 
@@ -25,8 +28,13 @@ fn expect_shortest_chain(accepted: [Constraint], chain: [Text], from: Text, to: 
   }
 }
 
+// This stands for an empty position, since no name is empty.
+const gap: Text = ""
+
 fn scan(edit store: Records) -> List<Text> {
-  List.filled_by(store.last_position(), index => store.name_at(index + 1))
+  List.filled_by(store.last_position(), index => {
+    if store.is_gap(index + 1) { gap } else { store.name_at(index + 1) }
+  })
 }
 
 fn places(order: [Text]) -> Map<Text, Int> {
@@ -61,14 +69,34 @@ fn add_and_compare(edit store: Records, edit accepted: List<Constraint>, constra
   for at, name in after {
     may_move = outcome is :added(_) and old_places[second] <= at <= old_places[first]
     expect may_move or before[at] == name
-    expect store.position_named(name) == at + 1
+    expect if name == gap { before[at] == gap } else { store.position_named(name) == at + 1 }
   }
+}
+
+fn unlink_and_compare(
+  edit store: Records,
+  edit accepted: List<Constraint>,
+  constraint: Constraint,
+) {
+  before = scan(edit store)
+  expect remove(edit store, constraint) == accepted.has(constraint)
+  accepted.retain(known => known != constraint)
+  expect scan(edit store) == before
+}
+
+fn remove_and_compare(edit store: Records, edit accepted: List<Constraint>, name: Name) {
+  before = scan(edit store)
+  if store.find_position(name) is some(at) { store.remove_movement(at) }
+  accepted.retain(known => known.first != name and known.second != name)
+  expect scan(edit store) == before.map(other => if other == name { gap } else { other })
+  expect store.find_position(name) is none
 }
 
 fn expect_same_links(edit store: Records, accepted: [Constraint]) {
   var forward = List<(Text, Text)>(), backward = List<(Text, Text)>()
   order = scan(edit store)
   for at, name in order {
+    if name == gap { continue }
     for second in store.neighbors(at + 1, :forward) { forward.push((name, order[second - 1])) }
     for first in store.neighbors(at + 1, :backward) { backward.push((order[first - 1], name)) }
   }
@@ -90,6 +118,49 @@ test "the store agrees with a plain list, as it grows and is reopened" (seed: u3
 
     store.commit()
   }
+}
+
+fn change_and_compare(edit store: Records, edit accepted: List<Constraint>, edit rng: random.Rng) {
+  constraint = Constraint { first: "m{rng.below(8)}", second: "m{rng.below(8)}" }
+  (first, second) = (constraint.first, constraint.second)
+  before = scan(edit store)
+  match rng.below(10) {
+    0 => remove_and_compare(edit store, edit accepted, first)
+    1..=3 => unlink_and_compare(edit store, edit accepted, constraint)
+    _ if before.has(first) and before.has(second) => {
+      add_and_compare(edit store, edit accepted, constraint)
+
+      // Only today's constraints can draw a movement along.
+      for at, name in scan(edit store) {
+        expect before[at] == name
+          or distance(accepted, name, first) is not none
+          or distance(accepted, second, name) is not none
+      }
+    }
+    else => {
+      _ = store.add_movement(first)
+      expect scan(edit store) == if before.has(first) { before } else { before + ["{first}"] }
+    }
+  }
+
+  expect_same_links(edit store, accepted)
+}
+
+test "the store and its export agree with a plain list, as things come and go" (seed: u32) {
+  set_time_limit(120s)
+  var rng = random.new(seed), accepted = List<Constraint>()
+  for _ in 0..4 {
+    var store = records.open("db", :create)
+    for _ in 0..25 { change_and_compare(edit store, edit accepted, edit rng) }
+    audit.check(edit store)
+    store.commit()
+  }
+
+  var store = records.open("db", :read), rebuilt = records.open("rebuilt", :create)
+  lines = batch.parse(commands.export(edit store).text)
+  expect not commands.load(edit rebuilt, lines, is_strict: true).is_no
+  expect scan(edit rebuilt) == scan(edit store).filter(name => name != gap)
+  expect_same_links(edit rebuilt, accepted)
 }
 
 // A page holds 511 places in the order, 170 movements or 127 links.

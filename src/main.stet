@@ -93,7 +93,7 @@ fn run(folder: Path, command: Command) -> Reply {
   }
 
   claim before pager.Pager.commit(_) {
-    command is :init | :add(_) | :link(_, _) | :unlink(_, _) | :remove(_) | :load(..)
+    command is :init | :add(_) | :link(_, _) | :unlink(_, _) | :remove(_) | :load(_)
   }
 
   // A movement or a constraint that was only half stored, or half removed, is never committed.

@@ -442,6 +442,18 @@ test "whatever fails, a load that adds pages is all there or not there at all" w
   with_store(() => check_all_or_nothing("db load", input: plan, reads: ["db scan", "db check"]))
 }
 
+test "whatever fails, a removal is all there or not there at all" with scenarios {
+  set_time_limit(120s)
+  with_store(() => {
+    expect run_command("db load", input: junction_plan).exit_code == 0
+    check_all_or_nothing(
+      each("db unlink a c", "db remove c b", "db load --strict"),
+      input: "unlink a -> c\nremove b\nlink c -> a",
+      reads: ["db scan", "db export", "db check"],
+    )
+  })
+}
+
 // Fails the command later each time, until its journal is saved and it has written half of a page.
 fn stop_in_first_write(arguments: Str) {
   before = pages_file()
@@ -482,7 +494,7 @@ fn without_manifest(pages: [u8]) -> [u8] { pages[..pages.size - pages.size % pag
 test "an older journal is reported even after a kill has cut the manifest off" with scenarios {
   with_store(() => {
     older = journal_of("db link a e")
-    expect run_command("db link d b").exit_code == 0
+    expect run_command(each("db link d b", "db unlink a e", "db remove c")).exit_code == 0
     write_file("db/pages", without_manifest(pages_file()))
     write_file("db/journal", older)
     expect run_command("db forces d b")
@@ -551,6 +563,20 @@ test "when three planners race to close a loop, what's confirmed is kept" with s
     for index, pair in pairs {
       if results[index].exit_code == 0 { expect run_command("db forces {pair}").exit_code == 0 }
     }
+  })
+}
+
+test "when a train is cancelled as two planners link it, none of its constraints is left"
+    with scenarios {
+  with_store(() => {
+    changes = ["db link e c", "db remove c", "db link c a"]
+    results = simulate(() => tasks.map(changes, change => run_command(change)))
+
+    repeated = run_command("db remove c")
+    expect repeated.exit_code == 0
+    if results[1].exit_code == 0 { expect repeated == printed("not there: c\n") }
+    power_loss()
+    expect run_command("db check") == printed("ok: 4 movements, 0 constraints\n")
   })
 }
 
@@ -627,6 +653,16 @@ test "a store in format 1 is read as it is, and upgraded by the first writer" wi
     expect pages_file().starts_with("stored order of events 2\n")
     expect run_command("db scan") == printed(order) and run_command("db check").exit_code == 0
     expect run_command("db forces a e") == printed("yes: a -> e\n")
+  })
+}
+
+test "a removal takes a store from format 1 straight to format 3" with scenarios {
+  with_store(() => {
+    write_file("db/pages", format_1_pages)
+    if each(false, true) { write_file("db/journal", format_1_journal) }
+    expect run_command(each("db unlink a e", "db remove e")).stdout.starts_with("removed: a -> e\n")
+    expect pages_file().starts_with("stored order of events 3\n")
+    expect run_command("db links a") == printed("") and run_command("db check").exit_code == 0
   })
 }
 

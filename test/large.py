@@ -119,6 +119,39 @@ def growing_timetable(round_count, batch_size):
     assert order("growing", "check") == summary
 
 
+def cancelled_trains(count):
+    """Takes trains out of a chain, every one of which is also linked from one junction."""
+    links = {(0, at) for at in range(1, count)} | {(at, at + 1) for at in range(count - 1)}
+    load_and_verify("cancelled", range(count), sorted(links))
+    assert order("cancelled", "remove", "m2").splitlines() == [
+        "removed: m0 -> m2",
+        "removed: m1 -> m2",
+        "removed: m2 -> m3",
+        "removed from 3: m2",
+    ]
+
+    # These come from the far end of the junction's list, so walking it for each would take minutes.
+    removed = range(2, count, 3)
+    unlinked = [(0, at) for at in range(1, count, 3)]
+    lines = [f"remove m{at}" for at in removed] + [f"unlink m0 -> m{at}" for _, at in unlinked]
+    order("cancelled", "load", "--strict", lines=lines)
+
+    kept = [at for at in range(count) if at not in removed]
+    links = sorted(link for link in links - set(unlinked) if not any(at in removed for at in link))
+    assert order("cancelled", "scan").splitlines() == [f"{at + 1} m{at}" for at in kept]
+    from_junction = [f"m0 -> m{second}" for first, second in links if first == 0]
+    assert order("cancelled", "links", "m0").splitlines() == from_junction
+
+    exported = [f"add m{at}" for at in kept]
+    exported += [f"link m{first} -> m{second}" for first, second in links]
+    order("rebuilt", "init")
+    order("rebuilt", "load", lines=exported)
+    for store in ["cancelled", "rebuilt"]:
+        assert order(store, "export").splitlines() == exported
+        assert order(store, "check") == f"ok: {len(kept):,} movements, {len(links):,} constraints\n"
+
+
 shuffled_timetable(20_000, 60_000)
 growing_timetable(5, 2_000)
 reversed_chain(3_000)
+cancelled_trains(100_000)
