@@ -83,6 +83,9 @@ fn store(edit records: Records, first: Id, second: Id, moves: Moves) {
   spec before = (old records).model()
   spec is_ready = before.is_sound()
     and max(Int(first), Int(second)) < before.movement_count()
+    and not before.is_gap(before.position(Int(first)))
+    and not before.is_gap(before.position(Int(second)))
+    and not before.has_link(Int(first), Int(second))
     and before.makes_room(moves, before.link_between(Int(first), Int(second)))
   claim (old records).reads_agree() or not records.reads_agree()
   claim if succeeds and records.reads_agree() and is_ready {

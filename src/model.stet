@@ -1,6 +1,6 @@
 // What the records' words mean, and what makes a store sound. This is only for claims, so it spells
 // out the layout again, and shares no helper with the code that it judges.
-import ./areas { Words }
+import ./areas { Area, Words }
 import ./graph { Direction, Link, Position }
 import ./ordering
 import ./renumber { Moves, moved }
@@ -12,6 +12,14 @@ pub const max_links = 1 << 48
 
 pub spec data Model { words: Words }
 
+// This is added to the ids in a record that has been removed.
+pub const mark = 1 << 55
+
+pub spec fn unmarked(word: Size) -> Size {
+  if word >= mark { word - mark } else { word }
+}
+
+// This and `link_count` count records, including those that have been removed.
 pub spec fn Model.movement_count(self) -> Size { @words.count(:order) }
 
 pub spec fn Model.link_count(self) -> Size { @words.count(:links) / 4 }
@@ -20,13 +28,24 @@ pub spec fn Model.position(self, id: Int) -> Position { @words.at(:movements, 3 
 
 pub spec fn Model.movement_at(self, position: Int) -> Size { @words.at(:order, position - 1) }
 
-// The ids of a link's movements. `first` has to come before `second`.
-pub spec fn Model.first(self, link: Int) -> Size { @words.at(:links, 4 * link - 2) }
+pub spec fn Model.is_gap(self, position: Int) -> Bool {
+  1 <= position <= @movement_count() and @movement_at(position) >= mark
+}
 
-pub spec fn Model.second(self, link: Int) -> Size { @words.at(:links, 4 * link - 4) }
+// The ids of a link's movements. `first` has to come before `second`.
+pub spec fn Model.first(self, link: Int) -> Size { unmarked(@words.at(:links, 4 * link - 2)) }
+
+pub spec fn Model.second(self, link: Int) -> Size { unmarked(@words.at(:links, 4 * link - 4)) }
+
+// The link hasn't been removed.
+pub spec fn Model.is_stored(self, link: Int) -> Bool { @words.at(:links, 4 * link - 4) < mark }
+
+pub spec fn Model.joins(self, link: Int, first: Int, second: Int) -> Bool {
+  @is_stored(link) and @first(link) == first and @second(link) == second
+}
 
 pub spec fn Model.has_link(self, first: Int, second: Int) -> Bool {
-  any link in 1..=@link_count() { @first(link) == first and @second(link) == second }
+  any link in 1..=@link_count() { @joins(link, first, second) }
 }
 
 pub spec fn Model.link_between(self, first: Int, second: Int) -> Link {
@@ -36,7 +55,9 @@ pub spec fn Model.link_between(self, first: Int, second: Int) -> Link {
 // Every stored constraint, by the positions that its movements now have.
 pub spec fn Model.links(self) -> List<Link> {
   opaque
-  range_list(1, @link_count() + 1).map(link => @link_between(@first(link), @second(link)))
+  range_list(1, @link_count() + 1)
+    .filter(link => @is_stored(link))
+    .map(link => @link_between(@first(link), @second(link)))
 }
 
 pub spec fn Model.would_close_loop(self, added: Link) -> Bool {
@@ -89,12 +110,30 @@ pub spec fn Model.has_complete_lists(self) -> Bool {
 // Each movement has a position from 1 to their number, and is the one that the order lists there.
 pub spec fn Model.has_distinct_positions(self) -> Bool {
   every id in 0..@movement_count() {
-    1 <= @position(id) <= @movement_count() and @movement_at(@position(id)) == id
+    1 <= @position(id) <= @movement_count() and unmarked(@movement_at(@position(id))) == id
   }
 }
 
+// Every stored link points forward, and neither of its movements has been removed.
 pub spec fn Model.respects_links(self) -> Bool {
-  every link in 1..=@link_count() { @position(@first(link)) < @position(@second(link)) }
+  every link in 1..=@link_count() {
+    if @is_stored(link) { @can_link(@first(link), @second(link)) }
+  }
+}
+
+pub spec fn Model.can_link(self, first: Int, second: Int) -> Bool {
+  @position(first) < @position(second)
+    and not @is_gap(@position(first))
+    and not @is_gap(@position(second))
+}
+
+// No constraint is stored twice, so none can outlive its removal.
+pub spec fn Model.has_distinct_links(self) -> Bool {
+  every link in 1..=@link_count() {
+    every older in 1..link {
+      not (@is_stored(link) and @joins(older, @first(link), @second(link)))
+    }
+  }
 }
 
 // Every record is whole, and every link joins movements that exist.
@@ -104,26 +143,34 @@ pub spec fn Model.has_whole_records(self) -> Bool {
     and @words.count(:links) == 4 * @link_count()
     and @link_count() <= max_links
     and every link in 1..=@link_count() {
-      @first(link) < @movement_count() and @second(link) < @movement_count()
+      @first(link) < @movement_count()
+        and @second(link) < @movement_count()
+        and @is_stored(link) == (@words.at(:links, 4 * link - 2) < mark)
     }
 }
 
 pub spec fn Model.is_sound(self) -> Bool {
   opaque
-  @has_whole_records() and @has_complete_lists() and @has_distinct_positions() and @respects_links()
+  @has_whole_records()
+    and @has_complete_lists()
+    and @has_distinct_positions()
+    and @respects_links()
+    and @has_distinct_links()
 }
 
-// The earlier store's links are all still here, between the same movements.
+// The earlier store's links are all still here, between the same movements, and none has been
+// removed or brought back.
 pub spec fn Model.keeps_links_of(self, earlier: Model) -> Bool {
   every link in 1..=earlier.link_count() {
-    @first(link) == earlier.first(link) and @second(link) == earlier.second(link)
+    @first(link) == earlier.first(link)
+      and @second(link) == earlier.second(link)
+      and @is_stored(link) == earlier.is_stored(link)
   }
 }
 
 pub spec fn Model.has_added_link(self, first: Int, second: Int, earlier: Model) -> Bool {
   @link_count() == earlier.link_count() + 1
-    and @first(@link_count()) == first
-    and @second(@link_count()) == second
+    and @joins(@link_count(), first, second)
     and @keeps_links_of(earlier)
 }
 
@@ -131,10 +178,50 @@ pub spec fn Model.keeps_positions_of(self, earlier: Model) -> Bool {
   every id in 0..earlier.movement_count() { @position(id) == earlier.position(id) }
 }
 
-// Each movement is where the moves take it from its earlier position.
+pub spec fn Model.keeps_gaps_of(self, earlier: Model) -> Bool {
+  every position: Int { @is_gap(position) == earlier.is_gap(position) }
+}
+
+// No movement has been added, moved or removed.
+pub spec fn Model.keeps_order_of(self, earlier: Model) -> Bool {
+  @movement_count() == earlier.movement_count()
+    and @keeps_positions_of(earlier)
+    and @keeps_gaps_of(earlier)
+}
+
+// This constraint is gone, and nothing else has changed.
+pub spec fn Model.has_removed_link(self, first: Int, second: Int, earlier: Model) -> Bool {
+  @keeps_order_of(earlier) and every a: Int {
+    every b: Int {
+      @has_link(a, b) == (earlier.has_link(a, b) and (a != first or b != second))
+    }
+  }
+}
+
+// The movement that was here is gone, with its constraints, and nothing else has changed.
+pub spec fn Model.has_removed_movement(self, position: Int, earlier: Model) -> Bool {
+  id = earlier.movement_at(position)
+  @movement_count() == earlier.movement_count()
+    and @keeps_positions_of(earlier)
+    and (every other: Int {
+      @is_gap(other) == (earlier.is_gap(other) or other == position)
+    })
+    and every a: Int {
+      every b: Int {
+        @has_link(a, b) == (earlier.has_link(a, b) and a != id and b != id)
+      }
+    }
+}
+
+// Each movement is where the moves take it from its earlier position, and none has entered or left
+// a gap.
 pub spec fn Model.has_applied(self, moves: Moves, earlier: Model) -> Bool {
   @movement_count() == earlier.movement_count()
-    and every id in 0..@movement_count() { @position(id) == moved(moves, earlier.position(id)) }
+    and @keeps_gaps_of(earlier)
+    and every id in 0..@movement_count() {
+      @position(id) == moved(moves, earlier.position(id))
+        and @is_gap(@position(id)) == earlier.is_gap(earlier.position(id))
+    }
 }
 
 // The moves only trade this store's positions, and leave its links pointing forward.

@@ -82,9 +82,17 @@ pub fn Records.add_movement(edit self, name: Name) -> Id {
   claim if succeeds and before.is_sound() {
     @model().is_sound()
       and @model().keeps_positions_of(before)
+      and @model().keeps_gaps_of(before)
       and @model().keeps_links_of(before)
       and @model().link_count() == before.link_count()
       and @model().movement_count() >= before.movement_count()
+  }
+
+  // A removed movement is never revived. A new one goes past every position that has been given.
+  claim if succeeds and @reads_agree() and before.is_sound() {
+    position = @model().position(Int(result))
+    not @model().is_gap(position)
+      and (@has_only_read_since(old self) or position == before.movement_count() + 1)
   }
 
   known = names.find(edit @areas, name)
@@ -100,11 +108,19 @@ pub fn Records.add_movement(edit self, name: Name) -> Id {
 }
 
 pub fn Records.movement_named(edit self, name: Str) -> Id? {
+  claim @has_only_read_since(old self)
+  claim if succeeds and @reads_agree() and result is some(found) {
+    not @model().is_gap(@model().position(Int(found)))
+  }
+
   id = try names.find(edit @areas, name)
   if @is_removed(id) { none } else { id }
 }
 
 fn Records.is_removed(edit self, id: Id) -> Bool {
+  claim @has_only_read_since(old self)
+  claim if succeeds and @reads_agree() { result == @model().is_gap(@model().position(Int(id))) }
+
   position = @position_of(id)
   @is_gap(position)
 }
@@ -118,7 +134,9 @@ pub fn Records.removed_from(edit self, position: Position) -> Id? {
 pub fn Records.movement_at(edit self, position: Position) -> Id {
   claim @has_only_read_since(old self)
   claim if succeeds and @reads_agree() {
-    1 <= position <= @model().movement_count() and Int(result) == @model().movement_at(position)
+    1 <= position <= @model().movement_count()
+      and not @model().is_gap(position)
+      and Int(result) == @model().movement_at(position)
   }
 
   id_unless_removed(@areas.word(:order, position - 1))
@@ -167,6 +185,11 @@ fn Records.placements_for(edit self, moves: Moves) -> List<Placement> {
   spec stored = (old self).model()
   claim @has_only_read_since(old self)
   claim if succeeds and @reads_agree() and stored.is_sound() { follow_moves(result, moves, stored) }
+  claim if succeeds and @reads_agree() {
+    every position: Position {
+      if stored.is_gap(position) { moved(moves, position) == position }
+    }
+  }
 
   claim if succeeds and @reads_agree() and stored.is_sound() {
     every id in 0..stored.movement_count() {
@@ -182,7 +205,8 @@ fn Records.placements_for(edit self, moves: Moves) -> List<Placement> {
       every done, target in moves {
         _rest.has(done)
           or done == target
-          or any placed in placements { Int(placed.id) == stored.movement_at(done) }
+          or (not stored.is_gap(done)
+            and any placed in placements { Int(placed.id) == stored.movement_at(done) })
       }
     }
 
@@ -222,31 +246,36 @@ pub fn Records.link_count(self) -> Int { @last_link() - @areas.removed.links }
 pub fn Records.add_link(edit self, first: Id, second: Id) {
   require @last_link() < model.max_links
   spec before = (old self).model()
+  spec fits =
+    before.can_link(Int(first), Int(second)) and not before.has_link(Int(first), Int(second))
   claim (old self).reads_agree() or not @reads_agree()
   claim if succeeds and @reads_agree() and before.is_sound() {
-    @model().has_added_link(Int(first), Int(second), before)
-      and @model().keeps_positions_of(before)
-      and @model().movement_count() == before.movement_count()
+    @model().has_added_link(Int(first), Int(second), before) and @model().keeps_order_of(before)
   }
 
-  claim if succeeds and @reads_agree() and before.is_sound() {
-    if before.position(Int(first)) < before.position(Int(second)) { @model().is_sound() }
-  }
+  claim if succeeds and @reads_agree() and before.is_sound() and fits { @model().is_sound() }
 
   older_forward = @newest_link(first, :forward)
   older_backward = @newest_link(second, :backward)
   @areas.append_words(:links, [Int(second), older_forward, Int(first), older_backward])
   @areas.set_word(:movements, newest_link_word(first, :forward), @last_link())
   @areas.set_word(:movements, newest_link_word(second, :backward), @last_link())
-  proof if @reads_agree()
-      and before.is_sound()
-      and before.position(Int(first)) < before.position(Int(second)) {
+  proof if @reads_agree() and before.is_sound() and fits {
     model.new_link_is_sound(before, @model())
   }
 }
 
 // Returns false if there's no such link.
 pub fn Records.remove_link(edit self, first: Id, second: Id) -> Bool {
+  spec before = (old self).model()
+  claim (old self).reads_agree() or not @reads_agree()
+  claim if succeeds and not result { @has_only_read_since(old self) }
+  claim if succeeds and @reads_agree() and before.is_sound() {
+    result == before.has_link(Int(first), Int(second))
+      and @model().is_sound()
+      and @model().has_removed_link(Int(first), Int(second), before)
+  }
+
   link = @find_link(first, second) else return false
   @mark_link(link)
   true
@@ -254,16 +283,40 @@ pub fn Records.remove_link(edit self, first: Id, second: Id) -> Bool {
 
 // Removes the movement that's at this position, and its links.
 pub fn Records.remove_movement(edit self, position: Position) {
+  spec before = (old self).model()
+  claim (old self).reads_agree() or not @reads_agree()
+  claim if succeeds and @reads_agree() and before.is_sound() {
+    @model().is_sound() and @model().has_removed_movement(position, before)
+  }
+
   id = @movement_at(position)
   @mark_list(id, :forward)
   @mark_list(id, :backward)
+  spec unlinked = @model()
   @mark(:order, position - 1)
   @areas.count_removed(Counts { movements: 1 })
+  proof if @reads_agree() and before.is_sound() {
+    model.new_gap_is_sound(unlinked, @model(), position)
+  }
 }
 
 fn Records.mark_list(edit self, id: Id, direction: Direction) {
+  spec before = (old self).model()
+  claim (old self).reads_agree() or not @reads_agree()
+  claim if succeeds and @reads_agree() and before.is_sound() {
+    @model().is_sound() and model.has_cleared_list(@model(), before, Int(id), direction, no_link)
+  }
+
   var link = @newest_link(id, direction)
   while link != no_link {
+    invariant (old self).reads_agree() or not @reads_agree()
+    invariant if @reads_agree() and before.is_sound() {
+      link <= before.link_count()
+        and (link == no_link or before.source(link, direction) == Int(id))
+        and @model().is_sound()
+        and model.has_cleared_list(@model(), before, Int(id), direction, link)
+    }
+
     step = @follow(link, direction)
     if step.neighbor is not none { @mark_link(link) }
     link = step.next
@@ -271,9 +324,20 @@ fn Records.mark_list(edit self, id: Id, direction: Direction) {
 }
 
 fn Records.mark_link(edit self, link: LinkNumber) {
+  spec before = (old self).model()
+  claim (old self).reads_agree() or not @reads_agree()
+  claim if succeeds and @reads_agree() and before.is_sound() {
+    @model().is_sound()
+      and model.has_only_lost_links(@model(), before)
+      and every other in 1..=before.link_count() {
+        @model().is_stored(other) == (before.is_stored(other) and other != link)
+      }
+  }
+
   @mark(:links, neighbor_word(link, :forward))
   @mark(:links, neighbor_word(link, :backward))
   @areas.count_removed(Counts { links: 1 })
+  proof if @reads_agree() and before.is_sound() { model.fewer_links_are_sound(before, @model()) }
 }
 
 fn Records.mark(edit self, area: Area, index: Int) {
@@ -291,7 +355,10 @@ pub fn Records.find_link(edit self, first: Id, second: Id) -> LinkNumber? {
   spec stored = (old self).model()
   claim @has_only_read_since(old self)
   claim if succeeds and @reads_agree() and stored.is_sound() {
-    (result is not none) == stored.has_link(Int(first), Int(second))
+    match result {
+      some(link) => 1 <= link <= stored.link_count() and stored.joins(link, Int(first), Int(second))
+      none => not stored.has_link(Int(first), Int(second))
+    }
   }
 
   var forward = @newest_link(first, :forward), backward = @newest_link(second, :backward)
@@ -302,7 +369,7 @@ pub fn Records.find_link(edit self, first: Id, second: Id) -> LinkNumber? {
         and (forward == no_link or stored.first(forward) == Int(first))
         and (backward == no_link or stored.second(backward) == Int(second))
         and every link in min(forward, backward) + 1..=stored.link_count() {
-          stored.first(link) != Int(first) or stored.second(link) != Int(second)
+          not stored.joins(link, Int(first), Int(second))
         }
     }
 
@@ -335,7 +402,8 @@ pub fn Records.neighbors(edit self, position: Position, direction: Direction) ->
     invariant if @reads_agree() and stored.is_sound() {
       every other: Position {
         found.has(other) == any done in link + 1..=stored.link_count() {
-          stored.source(done, direction) == Int(id)
+          stored.is_stored(done)
+            and stored.source(done, direction) == Int(id)
             and stored.position(stored.target(done, direction)) == other
         }
       }
@@ -364,6 +432,10 @@ fn Records.follow(edit self, link: LinkNumber, direction: Direction) -> Step {
   claim if succeeds and @reads_agree() {
     (if result.neighbor is some(id) { Int(id) == @model().target(link, direction) })
       and result.next == @model().older_link(link, direction)
+  }
+
+  claim if succeeds and @reads_agree() and @model().has_whole_records() {
+    (result.neighbor is not none) == @model().is_stored(link)
   }
 
   word = neighbor_word(link, direction)

@@ -1,12 +1,12 @@
 // How the records' terms lead to the algorithm's.
 part of model
 
-// There are as many movements as positions, so none of those is left empty.
+// There are as many movements as positions, so each position has one, which may have been removed.
 pub proof fn every_position_is_taken(model: Model) {
   claim if model.has_distinct_positions() {
     every position in 1..=model.movement_count() {
-      model.movement_at(position) < model.movement_count()
-        and model.position(model.movement_at(position)) == position
+      unmarked(model.movement_at(position)) < model.movement_count()
+        and model.position(unmarked(model.movement_at(position))) == position
     }
   } by {
     count = model.movement_count()
@@ -17,16 +17,31 @@ pub proof fn every_position_is_taken(model: Model) {
 pub proof fn steps_are_links(model: Model, from: Position, direction: Direction) {
   claim every to: Position {
     graph.is_step(model.links(), from, to, direction) == any link in 1..=model.link_count() {
-      model.position(model.source(link, direction)) == from
+      model.is_stored(link)
+        and model.position(model.source(link, direction)) == from
         and model.position(model.target(link, direction)) == to
     }
   }
 
-  prove every link in 1..=model.link_count() {
-    model.links()[link - 1] == Link {
-      first: model.position(model.first(link)),
-      second: model.position(model.second(link)),
+  links_are_those_stored(model)
+}
+
+proof fn links_are_those_stored(model: Model) {
+  claim every found: Link {
+    model.links().has(found) == any link in 1..=model.link_count() {
+      model.is_stored(link) and model.link_between(model.first(link), model.second(link)) == found
     }
+  }
+
+  spec numbers = range_list(1, model.link_count() + 1)
+  spec stored = numbers.filter(link => model.is_stored(link))
+  prove every link in 1..=model.link_count() { numbers[link - 1] == link and numbers.has(link) }
+  prove every link in 1..=model.link_count() {
+    if model.is_stored(link) { stored.has(link) }
+  }
+
+  prove every at, link in stored {
+    model.links()[at] == model.link_between(model.first(link), model.second(link))
   }
 }
 
@@ -34,6 +49,8 @@ pub proof fn links_point_forward(model: Model) {
   claim if model.is_sound() {
     graph.all_point_forward(model.links()) and model.links().size <= max_links
   }
+
+  links_are_those_stored(model)
 }
 
 // The earlier store's links still lead on to the same older ones.
@@ -76,7 +93,8 @@ pub proof fn new_link_is_sound(before: Model, after: Model) {
   require after.movement_count() == before.movement_count() and after.link_count() == added
   require after.keeps_positions_of(before) and after.words.has_same(:order, before.words)
   require after.keeps_links_of(before) and keeps_older_links(after, before)
-  require after.position(after.first(added)) < after.position(after.second(added))
+  require before.can_link(after.first(added), after.second(added))
+  require not before.has_link(after.first(added), after.second(added))
   require every direction: Direction {
     after.older_link(added, direction)
       == before.newest_link(after.source(added, direction), direction)
@@ -112,8 +130,12 @@ pub proof fn new_order_is_sound(before: Model, after: Model, moves: Moves) {
   claim after.is_sound() and after.keeps_links_of(before)
 
   prove after.keeps_links_of(before) and keeps_older_links(after, before)
+
+  links_are_those_stored(before)
   prove every link in 1..=before.link_count() {
-    before.links()[link - 1] == before.link_between(before.first(link), before.second(link))
+    if before.is_stored(link) {
+      before.links().has(before.link_between(before.first(link), before.second(link)))
+    }
   }
 
   prove after.has_whole_records()
@@ -125,4 +147,65 @@ pub proof fn accepted_moves_make_room(model: Model, added: Link, moves: Moves) {
       and ordering.gives_valid_order(moves, model.links() + [added]) {
     model.makes_room(moves, added)
   }
+}
+
+// Some links may have been marked as removed, and nothing else has changed.
+pub spec fn has_only_lost_links(after: Model, before: Model) -> Bool {
+  after.words.has_same(:order, before.words)
+    and after.words.has_same(:movements, before.words)
+    and after.link_count() == before.link_count()
+    and keeps_older_links(after, before)
+    and every link in 1..=before.link_count() {
+      after.first(link) == before.first(link)
+        and after.second(link) == before.second(link)
+        and (before.is_stored(link) or not after.is_stored(link))
+    }
+}
+
+pub proof fn fewer_links_are_sound(before: Model, after: Model) {
+  require before.is_sound() and after.has_whole_records() and has_only_lost_links(after, before)
+  claim after.is_sound()
+
+  prove keeps_newest_links(after, before)
+  prove after.has_complete_lists()
+  prove after.keeps_order_of(before)
+}
+
+// Just the links in this list that are newer than `limit` have been removed.
+pub spec fn has_cleared_list(
+  after: Model,
+  before: Model,
+  id: Int,
+  direction: Direction,
+  limit: Int,
+) -> Bool {
+  has_only_lost_links(after, before) and every link in 1..=before.link_count() {
+    after.is_stored(link)
+      == (before.is_stored(link) and (link <= limit or before.source(link, direction) != id))
+  }
+}
+
+pub proof fn new_gap_is_sound(before: Model, after: Model, position: Int) {
+  spec id = before.movement_at(position)
+
+  require before.is_sound() and 1 <= position <= before.movement_count() and id < mark
+  require every area: Area { area is :order or after.words.has_same(area, before.words) }
+  require after.movement_count() == before.movement_count()
+  require every other in 1..=before.movement_count() {
+    after.movement_at(other)
+      == if other == position { id + mark } else { before.movement_at(other) }
+  }
+
+  require every link in 1..=before.link_count() {
+    if before.is_stored(link) { before.first(link) != id and before.second(link) != id }
+  }
+
+  claim after.is_sound() and after.keeps_links_of(before) and after.keeps_positions_of(before)
+
+  prove after.words.has_same(:links, before.words)
+    and after.words.has_same(:movements, before.words)
+  prove after.keeps_links_of(before) and keeps_older_links(after, before)
+  prove after.keeps_positions_of(before) and keeps_newest_links(after, before)
+  prove after.has_whole_records()
+  prove after.has_complete_lists()
 }

@@ -4,6 +4,7 @@ part of records
 spec fn follow_moves(placements: [Placement], moves: Moves, stored: Model) -> Bool {
   every placed in placements {
     Int(placed.id) < stored.movement_count()
+      and not stored.is_gap(stored.position(Int(placed.id)))
       and placed.position == moved(moves, stored.position(Int(placed.id)))
   }
 }
