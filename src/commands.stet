@@ -85,6 +85,12 @@ pub fn remove(edit records: Records, removed: [Name]) -> Reply {
 // Reports each refused constraint and carries on, but fails at a link to a movement that doesn't
 // exist. If it's strict, a refusal abandons every line's change.
 pub fn load(edit records: Records, lines: [Line], is_strict: Bool) -> Reply {
+  claim if succeeds {
+    result.is_no == any constraints.add returned outcome { outcome is :refused(_) }
+  }
+
+  claim if succeeds { result.is_abandoned == (is_strict and result.is_no) }
+
   (added_before, removed_before) = (records.ever_added(), records.ever_removed())
   var text = "", refused = 0
   for line in lines {

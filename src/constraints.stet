@@ -100,6 +100,10 @@ fn store(edit records: Records, first: Id, second: Id, moves: Moves) {
 
 // Returns false if the constraint isn't stored, or either name is unknown.
 pub fn remove(edit records: Records, constraint: Constraint) -> Bool {
+  claim before Records.remove_link(_, from, to) {
+    was_named(constraint.first, from) and was_named(constraint.second, to)
+  }
+
   first = records.movement_named(constraint.first) else return false
   second = records.movement_named(constraint.second) else return false
   records.remove_link(first, second)
@@ -134,11 +138,27 @@ pub fn closed_loop(edit records: Records, constraint: Constraint) -> Chain? {
 // Returns the stored links that start at this position, in listing order. That's by the first
 // movement's position, and then by the second's.
 pub fn links_from(edit records: Records, first: Position) -> List<Link> {
+  spec stored = (old records).model()
+  claim records.has_only_read_since(old records)
+  claim if succeeds and records.reads_agree() and stored.is_sound() {
+    every link: Link {
+      result.has(link) == (stored.links().has(link) and link.first == first)
+    }
+  }
+
   records.neighbors(first, :forward).sorted().map(second => Link { first, second })
 }
 
 // Returns the stored links that end or start at this position, in listing order.
 pub fn links_naming(edit records: Records, position: Position) -> List<Link> {
+  spec stored = (old records).model()
+  claim if succeeds and records.reads_agree() and stored.is_sound() {
+    every link: Link {
+      result.has(link)
+        == (stored.links().has(link) and (link.first == position or link.second == position))
+    }
+  }
+
   earlier = records.neighbors(position, :backward).sorted()
   earlier.map(first => Link { first, second: position }) + links_from(edit records, position)
 }
@@ -164,6 +184,10 @@ spec fn was_found(name: Name, position: Position) -> Bool {
   any Records.position_named(_, asked) returned found { asked == name and found == position }
 }
 
+spec fn was_named(name: Name, id: Id) -> Bool {
+  any Records.movement_named(_, asked) returned found { asked == name and found == id }
+}
+
 // This and `find_chain` carry the algorithm's claims over to the links that are really stored. The
 // claim has to mention the answers that it rests on, or `insert`'s proof couldn't use it.
 fn decide(edit records: Records, link: Link) -> Decision {
@@ -175,7 +199,8 @@ fn decide(edit records: Records, link: Link) -> Decision {
       and (result is :refuse(_)) == stored.would_close_loop(link)
       and match result {
         :refuse(chain) => is_chain(stored.links(), chain, link.second, link.first)
-        :accept(moves) => stored.makes_room(moves, link)
+        :accept(moves) =>
+          stored.makes_room(moves, link) and ordering.moves_only_linked(moves, stored.links(), link)
       }
   }
 

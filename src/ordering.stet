@@ -29,6 +29,21 @@ pub spec fn stays_in_stretch(moves: Moves, link: Link) -> Bool {
   }
 }
 
+// Apart from the new link's own two movements, only those that these links name are moved.
+pub spec fn moves_only_linked(moves: Moves, links: [Link], added: Link) -> Bool {
+  opaque
+  every position: Position {
+    moved(moves, position) == position
+      or position == added.first
+      or position == added.second
+      or is_linked(links, position)
+  }
+}
+
+pub spec fn is_linked(links: [Link], position: Position) -> Bool {
+  any link in links { link.first == position or link.second == position }
+}
+
 pub fn decide<E>(
   link: Link,
   neighbors: fn(Position, Direction) -> List<Position> fails E,
@@ -40,6 +55,12 @@ pub fn decide<E>(
       if answers_agree_with(links) and all_point_forward(links) {
         gives_valid_order(moves, links + [link])
       }
+    }
+  }
+
+  claim if succeeds and result is :accept(moves) {
+    every links: List<Link> {
+      if answers_agree_with(links) { moves_only_linked(moves, links, link) }
     }
   }
 
