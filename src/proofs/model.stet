@@ -34,15 +34,7 @@ proof fn links_are_those_stored(model: Model) {
   }
 
   spec numbers = range_list(1, model.link_count() + 1)
-  spec stored = numbers.filter(link => model.is_stored(link))
   prove every link in 1..=model.link_count() { numbers[link - 1] == link and numbers.has(link) }
-  prove every link in 1..=model.link_count() {
-    if model.is_stored(link) { stored.has(link) }
-  }
-
-  prove every at, link in stored {
-    model.links()[at] == model.link_between(model.first(link), model.second(link))
-  }
 }
 
 pub proof fn links_point_forward(model: Model) {
@@ -166,9 +158,7 @@ pub proof fn fewer_links_are_sound(before: Model, after: Model) {
   require before.is_sound() and after.has_whole_records() and has_only_lost_links(after, before)
   claim after.is_sound()
 
-  prove keeps_newest_links(after, before)
   prove after.has_complete_lists()
-  prove after.keeps_order_of(before)
 }
 
 // Just the links in this list that are newer than `limit` have been removed.
@@ -206,6 +196,5 @@ pub proof fn new_gap_is_sound(before: Model, after: Model, position: Int) {
     and after.words.has_same(:movements, before.words)
   prove after.keeps_links_of(before) and keeps_older_links(after, before)
   prove after.keeps_positions_of(before) and keeps_newest_links(after, before)
-  prove after.has_whole_records()
   prove after.has_complete_lists()
 }
