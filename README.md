@@ -1,5 +1,5 @@
 # Stored Order of Events
-`order` keeps train movements on disk, in an order that respects every "this comes before that" constraint. When a new constraint points backward, it searches only between the two positions, and the affected movements trade places. A constraint that would close a loop is refused, and the loop is shown.
+`order` keeps train movements on disk, in an order that respects every "this comes before that" constraint. When a new constraint points backward, it searches only between the two positions, and the affected movements trade places. A constraint that would close a loop is refused, and the loop is shown. Constraints and movements can be taken back, which moves nothing else.
 
 Build it with `stet build -o tmp/order`, and put that on your PATH. A store is a folder, here `plan`.
 
@@ -23,33 +23,46 @@ Build it with `stet build -o tmp/order`, and put that on your PATH. A store is a
     2 local
     3 freight
     4 night mail
+    $ order plan remove freight
+    removed: express -> freight
+    removed: freight -> night mail
+    removed from 3: freight
 
 | `order STORE …` | What it does |
 |-|-|
 | `init` | Creates an empty store |
 | `add NAME...` | Adds movements at the end of the order |
 | `link FIRST SECOND` | Requires FIRST to come before SECOND, and lists what moved |
-| `load` | Applies the `add NAME` and `link FIRST -> SECOND` lines on standard input, as one change |
+| `unlink FIRST SECOND` | Removes that constraint, and shows a chain if FIRST still forces SECOND |
+| `remove NAME...` | Removes movements with their constraints, and leaves their positions empty for good |
+| `load [--strict]` | Applies the `add NAME`, `link FIRST -> SECOND`, `unlink FIRST -> SECOND` and `remove NAME` lines on standard input, in order and as one change. With `--strict`, it saves nothing if a link is refused |
 | `scan [--from N] [--to N]` | Lists the order, or a stretch of it |
 | `position NAME` | Shows where a movement is |
 | `forces FIRST SECOND` | Says whether FIRST has to come before SECOND, and by what chain |
 | `why FIRST SECOND` | Shows the loop for which that link is refused, or says that it's allowed |
+| `links NAME` | Lists the constraints that name a movement, by FIRST's position and then SECOND's |
+| `export` | Lists every movement and constraint, as input for `load` |
 | `check` | Verifies every page, position and constraint |
 
-It exits with 0 for done or yes, 1 for refused or no, 2 for a mistake in the request, and 3 for damage or a failing disk. Any command is safe to repeat, and there's nothing to repair after a kill.
+It exits with 0 for done or yes, 1 for refused or no, 2 for a mistake in the request, and 3 for damage or a failing disk. Removing what isn't there counts as done. There's nothing to repair after a kill, and any command is safe to repeat, except a `load` that mixes removals with additions (see NOTES.md).
 
 ## How it's stored
 The file `pages` has checksummed pages of 4 KB, which are read as they're needed. It ends with a manifest, which lists every page's checksum. A change is first saved in the file `journal`, and then written in place. From the bottom up, the layers in src/ are journal, manifest and pager, areas, names and records, constraints, and commands. The algorithm is in ordering, search and renumber, which use no files. The model and src/proofs/ are only for proofs.
 
+A removed record is marked where it lies. So removing a movement with a few constraints is as quick as a `link`, even if it's linked to a busy junction. The space isn't reused, and searches still step over removed links: a `load` that links and unlinks one pair 20,000 times takes 5 s. Loading an `export` into a new store gives a compact copy, with no gaps. Earlier builds refuse a store once something has been removed from it.
+
 A `link` that moves little takes a few milliseconds, even among a million movements. There, about half of that goes on the manifest, which has 8 bytes for each page, and is read and written whole. Loading 15,000 constraints on 5,000 shuffled movements takes 0.3 s. A load's time follows how much has to move, so nine times as many of both take 44 s, while a million that are already in order take 1.3 s. A command holds the pages that it touches in memory, and needs about four times their size to commit them.
 
 ## What's proved
-A store is *sound* if every movement has its own position, the order respects every constraint, and each movement's lists hold exactly its links (src/model.stet). These are proved of the stored records, for calls that don't fail, provided that each word of a record reads back as it was last written:
-- A new store is sound, and adding a movement or a constraint keeps it sound and loses no constraint. Nothing else writes a record, and if either fails halfway, nothing is committed.
+A store is *sound* if every movement has its own position, the order respects every stored constraint, none is stored twice or names a removed movement, and each movement's lists hold exactly its links (src/model.stet). A constraint that was removed doesn't count as stored. These are proved of the stored records, for calls that don't fail, provided that each word of a record reads back as it was last written:
+- A new store is sound, and adding a movement or a constraint keeps it sound and loses no constraint.
+- Removing a constraint takes away just that one, and finds it exactly when it's stored. Removing a movement takes away just that movement and the constraints that name it. Both keep the store sound, add no constraint and move nothing.
+- Nothing else writes a record, and if adding or removing fails halfway, nothing is committed.
 - An accepted constraint is stored the right way round, and the movements go exactly where the algorithm sent them. A refused or repeated one changes no record.
-- Movements outside the stretch keep their positions, and the search never asks for their links. Adding a movement moves no other.
+- Movements outside the stretch keep their positions, and the search never asks for their links. Apart from the new constraint's two, a movement only moves if a stored constraint names it. Adding a movement moves no other, and an empty position is never filled.
 - A constraint is refused exactly when it would close a loop, and the rest of the loop that's found is made of stored constraints.
 - One movement is found to force another exactly when a chain of stored constraints leads to it, and the chain that's found is real.
+- The constraints that are found for one movement, to list or to export, are exactly its stored ones.
 
 Those proofs start once names have been turned into positions, and stop before the reply is worded.
 
@@ -57,11 +70,13 @@ These are proved of the calls that are made to the disk:
 - The journal that's saved has exactly the changed pages and a manifest with their checksums, and decodes to the same. A leftover journal's pages count as changed.
 - A commit only writes what's in its journal, and only after that has been saved.
 - A commit only succeeds, or removes its journal, once every changed page and then the manifest have been written and synced. With no changed pages, it may just succeed.
-- A command which can change the store only succeeds if its commit did, and a question never commits.
+- A command which can change the store only succeeds if its commit did, except that a strict `load` which reports a refusal hasn't committed. A question never commits.
 
 ## What's only tested
 - That words read back as they were written, across pages and from one command to the next. This is what joins the two groups of proofs.
 - That names lead to the right movements, that a new movement is added and goes last, and that the replies name the right movements and a shortest chain. The store is compared with a plain list of constraints after each change, on up to 600 movements, and the built program with another model, on 10,000.
+- The order of listings, the counts in replies, that `scan` and `export` cover every remaining movement, that a removed name is unknown until it's added again, and that loading an export gives the same store. Removals are compared with the plain list on 8 names, and in the built program on 100,000 movements.
+- That the first removal puts a store in format 3. That the previous build then refuses it was tried by hand.
 - That a change is all there or not at all after a kill, a power cut or a disk failure, and that a confirmed one is kept. These are simulated at each file operation, also for a writer that's finishing a leftover journal as it makes its own change. The built program is killed as it commits, too.
 - That commands which run at the same time act as if they took turns, and that a stream of questions doesn't keep a change out.
 - That a folder which is put in a store's place isn't harmed by a command that's still running.
