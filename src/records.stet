@@ -414,6 +414,13 @@ pub fn Records.neighbors(edit self, position: Position, direction: Direction) ->
     link = step.next
   }
 
+  prove if @reads_agree() and stored.is_sound() {
+    every other in 1..=stored.link_count() {
+      source = stored.source(other, direction)
+      (stored.position(source) == position) == (source == Int(id))
+    }
+  }
+
   proof model.steps_are_links(stored, position, direction)
   found
 }
