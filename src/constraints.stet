@@ -214,7 +214,7 @@ fn decide(edit records: Records, link: Link) -> Decision {
 fn find_chain(edit records: Records, link: Link) -> List<Position>? {
   spec stored = (old records).model()
   claim if succeeds and records.reads_agree() and stored.is_sound() {
-    match result {
+    answers_agree_with(stored.links()) and match result {
       some(chain) => chain.size > 1 and is_chain(stored.links(), chain, link.first, link.second)
       none => has_no_chain(stored.links(), link.first, link.second)
     }
