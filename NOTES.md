@@ -1,7 +1,7 @@
 # Notes
 
 ## Open questions
-- Should a `load` that mixes removals with additions be safe to repeat? Its lines are applied in order to the store as it is, so a second run can differ. `remove a` and then `add a` gives a another position, and `link a -> b` and then `remove a` exits with 2. After a kill, look before you repeat one.
+- What should `prefer` do when the trade would break a constraint? The ticket has the two trade "however far apart they are", but rule 1 comes first, and rules 11 and 12 leave no other way to make room. So for now it's refused, even if FIRST could get ahead by moving others too.
 
 ## Rules that must always hold
 1. Every movement has one position, which no other movement has, and it comes before all that it's constrained to come before.
@@ -14,6 +14,8 @@
 8. A removal takes away exactly what was named, with a movement's own constraints, and never changes another movement's position. Nothing is bridged.
 9. What was removed never again causes a refusal or a move, or appears in an answer, unless it's entered again.
 10. Loading an export into an empty store gives the same movements in the same sequence, with the same constraints.
+11. `prefer` never moves any movement but the two that it names.
+12. `prefer` never adds or removes a constraint.
 
 ## Other rules
 - Positions run from 1. A removed movement's position stays empty for good, and a new movement goes one past the highest ever given, even if its name was used before.
@@ -23,11 +25,15 @@
 - Adding a store, a movement or a constraint that's already there succeeds, and changes nothing. A constraint that others already imply is still stored.
 - A movement doesn't force itself, and linking it to itself is refused as a loop.
 - `why` exits as `link` would: with 1 if it shows a loop.
+- `prefer` is refused exactly when the trade would put a stored constraint the wrong way round. It then changes nothing, shows the first such constraint in listing order, and exits with 1.
+- A preference isn't remembered, so a later `link` may undo it. `forces` and `why` answer as they did before it, with the same chains.
+- Naming one movement twice in `prefer` is a mistake in the request, and exits with 2.
 - `load` skips blank lines and those that begin with `#`. If a line is malformed, or a `link` names a movement that's unknown at that line, nothing is saved. An `unlink` or `remove` of something that isn't there is no mistake, and no refusal.
 - Plain `load` goes on past a refusal, and gives the positions that single links would, even where that's slow.
+- A `load` that mixes removals with additions needn't be safe to repeat: its lines apply in order to the store as it is. After a kill, look before you repeat one.
 - A `load --strict` that has a refusal writes nothing at all, so it doesn't clear a leftover journal or upgrade the store either.
 - Refusals have no history. `why` answers from today's constraints.
-- A command that fails or is killed while it commits may still have made its change. Running it again settles that, but see the open question about `load`.
+- A command that fails or is killed while it commits may still have made its change. Running it again settles that, except for a `load` that mixes removals with additions.
 - A command that writes waits for those that are running, with no time limit, and new commands wait behind it. Only the next in line keeps its place, and those behind it are served in no set order.
 - Questions run side by side, and never write, even after a crash. So one may show a change that was never confirmed, and that a power cut then undoes.
 - Privacy comes from the folder's permissions. The journal gets those of any new file.
