@@ -4,7 +4,7 @@
 // all, and any byte can be found without reading another page.
 import bytes { Bytes }
 import ./damage { Damaged }
-import ./journal { page_capacity }
+import ./journal { Page, page_capacity }
 import ./manifest
 import ./pager { Access, Pager }
 
@@ -20,6 +20,10 @@ const format_1_signature = "stored order of events 1\n"
 
 // This divides `page_capacity`, so no word is split between two pages.
 const word_size = 8
+
+// The last word of page 0 counts the times that two movements have traded positions by hand. It's 0
+// in a store from an earlier build, and those builds leave it alone, so it needs no new format.
+const trade_count_at = page_capacity - word_size
 
 pub type Area = movements | links | order | names | name_ends | name_index
 
@@ -37,7 +41,7 @@ pub data Counts { movements: Size = 0, links: Size = 0 }
 Counts is Bytes { is_saved = true }
 
 // What page 0 holds.
-data Header { layout: Layout, removed: Counts }
+data Header { layout: Layout, removed: Counts, trade_count: u64 }
 
 // Proofs can't see into the file. So `supposed` stands for the words that it holds, and follows
 // each write, and `reads_agree` says that every word so far has been read as that has it. Claims
@@ -47,6 +51,7 @@ pub type Areas {
   pages: Pager,
   layout: Layout,
   pub readonly removed: Counts = Counts {},
+  trade_count: u64 = 0,
   has_new_header: Bool,
   supposed: ProofOnly<SpecMap<(Area, Int), Size>> = proof_only(SpecMap()),
   pub readonly reads_agree: ProofOnly<Bool> = proof_only(true),
@@ -89,6 +94,7 @@ pub fn open(folder: Path, access: Access) -> Areas {
       pages,
       layout: header.layout,
       removed: header.removed,
+      trade_count: header.trade_count,
       has_new_header: is_format_1,
     }
   }
@@ -98,9 +104,15 @@ pub fn open(folder: Path, access: Access) -> Areas {
   Areas { pages, layout: Layout { areas: Area.all.map(_ => Allocation {}) }, has_new_header: true }
 }
 
-fn Header.encode(self) -> List<u8> {
-  if @removed == Counts {} { return concat([format_2_signature, bytes.encode(@layout)]) }
-  concat([format_3_signature, bytes.encode(@layout), bytes.encode(@removed)])
+fn Header.write_to(self, edit page: Page) {
+  start = if @removed == Counts {} {
+    concat([format_2_signature, bytes.encode(@layout)])
+  } else {
+    concat([format_3_signature, bytes.encode(@layout), bytes.encode(@removed)])
+  }
+
+  page[..start.size].copy_from(start)
+  page.store_le64(trade_count_at, @trade_count)
 }
 
 fn decode_header(page: [u8]) -> Header? {
@@ -109,8 +121,9 @@ fn decode_header(page: [u8]) -> Header? {
   )
   var at = signature.size
   layout = try bytes.try_decode_at<Layout>(page, edit at)
-  if signature != format_3_signature { return Header { layout, removed: Counts {} } }
-  Header { layout, removed: try bytes.try_decode_at<Counts>(page, edit at) }
+  trade_count = page.load_le64(trade_count_at)
+  if signature != format_3_signature { return Header { layout, removed: Counts {}, trade_count } }
+  Header { layout, removed: try bytes.try_decode_at<Counts>(page, edit at), trade_count }
 }
 
 // If the file has lost its last pages, their numbers would be given out again, to another area.
@@ -121,8 +134,8 @@ fn Layout.check_page_count(self, found: Size) {
   }
 }
 
-// Every change makes an area or a count of removals grow, and none ever shrinks. So the file's own
-// page 0 shows that a journal is too old, even after a crash has cut off the manifest.
+// Every change makes an area or a count of removals or trades grow, and none ever shrinks. So the
+// file's own page 0 shows that a journal is too old, even after a crash has cut off the manifest.
 fn Header.check_is_latest(self, pages: Pager) {
   page = pages.copy_in_file(0) else return
   written = decode_header(page) else return
@@ -133,6 +146,8 @@ fn Header.check_is_latest(self, pages: Pager) {
   if written.removed.movements > @removed.movements or written.removed.links > @removed.links {
     fail journal.outdated()
   }
+
+  if written.trade_count > @trade_count { fail journal.outdated() }
 }
 
 pub fn Areas.commit(take self) {
@@ -140,8 +155,8 @@ pub fn Areas.commit(take self) {
   claim before Pager.change_page(_, number, _) { number == 0 }
 
   if @has_new_header {
-    header = Header { layout: @layout, removed: @removed }.encode()
-    @pages.change_page(0, (edit page) => page[..header.size].copy_from(header))
+    header = Header { layout: @layout, removed: @removed, trade_count: @trade_count }
+    @pages.change_page(0, (edit page) => header.write_to(edit page))
   }
 
   @pages.commit()
@@ -151,6 +166,11 @@ pub fn Areas.count_removed(edit self, more: Counts) {
   @has_new_header = true
   @removed.movements += more.movements
   @removed.links += more.links
+}
+
+pub fn Areas.count_trade(edit self) {
+  @has_new_header = true
+  @trade_count += 1
 }
 
 pub fn Areas.verify_pages(edit self) { @pages.verify_pages() }

@@ -84,6 +84,22 @@ test "a store stays in format 2 until something is removed, and then in format 3
   expect open("db", :read).removed == removed
 }
 
+test "the count of trades outlasts later changes, and leaves the format as it is" {
+  for _ in 0..2 {
+    var trader = open("db", :create)
+    trader.count_trade()
+    trader.commit()
+  }
+
+  expect Fs.files["db/pages"].starts_with("stored order of events 2\n")
+
+  var later = open("db", :write)
+  later.append_words(:order, [7])
+  if each(false, true) { later.count_removed(Counts { links: 1 }) }
+  later.commit()
+  expect open("db", :read).trade_count == 2
+}
+
 test "a file with no signature isn't a store" {
   _ = pager.open("db", :create)
   expect open("db", :read) fails NotAStore {}
