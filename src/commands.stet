@@ -6,10 +6,11 @@ import ./constraints { Chain, Constraint }
 import ./graph { Position }
 import ./names { Name }
 import ./records { Records, UnknownMovement }
+import ./renumber { Moves }
 
 pub data Reply {
   text: Text = "",
-  is_no: Bool = false,         // A constraint was refused, or a question's answer is no.
+  is_no: Bool = false,         // A change was refused, or a question's answer is no.
   is_abandoned: Bool = false,  // The command's changes mustn't be committed.
 }
 
@@ -41,16 +42,18 @@ pub fn link(edit records: Records, constraint: Constraint) -> Reply {
   match constraints.add(edit records, constraint) {
     :already_there => Reply { text: "already there: {constraint}\n" }
     :refused(chain) => Reply { text: refusal(constraint, chain), is_no: true }
-    :added(moves) => {
-      var text = "added: {constraint}\n"
-      for from, to in moves {
-        if from != to {
-          text.add("moved from {from} to {to}: {records.name_at(to)}\n")
-        }
-      }
+    :added(moves) => Reply { text: "added: {constraint}\n{move_lines(edit records, moves)}" }
+  }
+}
 
-      Reply { text }
+pub fn prefer(edit records: Records, wanted: Constraint) -> Reply {
+  match constraints.prefer(edit records, wanted) {
+    :already_ahead => Reply { text: "already ahead: {wanted.first}\n" }
+    :refused(broken) => Reply {
+      text: "refused: trading {wanted.first} and {wanted.second} would break {broken}\n",
+      is_no: true,
     }
+    :traded(moves) => Reply { text: move_lines(edit records, moves) }
   }
 }
 
@@ -176,6 +179,18 @@ pub fn check(edit records: Records) -> Reply {
 fn counts(total: Counts, minus: Counts) -> Text {
   movements = (total.movements - minus.movements).with_noun("movement", "movements")
   "{movements}, {(total.links - minus.links).with_noun("constraint", "constraints")}"
+}
+
+// Lists moves that have been made.
+fn move_lines(edit records: Records, moves: Moves) -> Text {
+  var text = ""
+  for from, to in moves {
+    if from != to {
+      text.add("moved from {from} to {to}: {records.name_at(to)}\n")
+    }
+  }
+
+  text
 }
 
 fn refusal(constraint: Constraint, chain: Chain) -> Text {

@@ -24,6 +24,15 @@ Chain is Shown {
 // A refusal has the loop, which begins with the constraint that was refused.
 pub type Outcome = added(Moves) | already_there | refused(Chain)
 
+// A refusal has the stored constraint that the trade would break.
+pub type Preference = traded(Moves) | already_ahead | refused(Chain)
+
+pub data SameMovement { name: Text }
+
+SameMovement is Shown {
+  fn text(self) -> Text { "\"{@name}\" can't be put ahead of itself" }
+}
+
 pub fn add(edit records: Records, constraint: Constraint) -> Outcome {
   claim before insert(_, link) { was_looked_up(constraint, link) }
   claim if succeeds { last insert returned outcome and identical(outcome, result) }
@@ -107,6 +116,32 @@ pub fn remove(edit records: Records, constraint: Constraint) -> Bool {
   first = records.movement_named(constraint.first) else return false
   second = records.movement_named(constraint.second) else return false
   records.remove_link(first, second)
+}
+
+// Has two movements trade positions, if that's needed to put the first ahead. Nothing is stored.
+pub fn prefer(edit records: Records, wanted: Constraint) -> Preference {
+  link = look_up(edit records, wanted)
+  if link.first == link.second { fail SameMovement { name: wanted.first } }
+  put_ahead(edit records, link)
+}
+
+fn put_ahead(edit records: Records, wanted: Link) -> Preference {
+  if wanted.first <= wanted.second { return :already_ahead }
+  match broken_by_trade(edit records, wanted.second, wanted.first) {
+    some(broken) => :refused(with_names(edit records, broken))
+    none => :traded(records.trade(wanted.first, wanted.second))
+  }
+}
+
+// Returns the first stored link, in listing order, that would point backward if the movements at
+// these positions traded places.
+fn broken_by_trade(edit records: Records, earlier: Position, later: Position) -> Link? {
+  if records.neighbors(earlier, :forward).min() is some(second) and second <= later {
+    return Link { first: earlier, second }
+  }
+
+  first = try records.neighbors(later, :backward).filter(position => position >= earlier).min()
+  Link { first, second: later }
 }
 
 // Returns a shortest chain of stored constraints that implies this one.

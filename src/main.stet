@@ -8,7 +8,7 @@ import system
 import ./areas { NotAStore }
 import ./batch { BadLine, Line }
 import ./commands { Reply }
-import ./constraints { Constraint }
+import ./constraints { Constraint, SameMovement }
 import ./damage { Damaged }
 import ./names { Name }
 import ./pager { Access }
@@ -30,6 +30,7 @@ claim never uses files except [
 claim never uses pager.Pager.change_page except [
   records.Records.add_movement,
   constraints.insert,
+  constraints.put_ahead,
   records.Records.remove_link,
   records.Records.remove_movement,
   areas.Areas.commit,
@@ -42,6 +43,7 @@ type Command =
   | init  // create an empty store
   | add(names: Names)  // add movements at the end of the order
   | link(first: Name, second: Name)  // require FIRST to come before SECOND
+  | prefer(first: Name, second: Name)  // put FIRST ahead of SECOND, by trading their positions
   | unlink(first: Name, second: Name)  // take that constraint back
   | remove(names: Names)  // take back movements, with the constraints that name them
   | load(Loading)  // apply `add|remove NAME` and `link|unlink FIRST -> SECOND` lines from stdin
@@ -77,14 +79,20 @@ const exit_storage_failed: u8 = 3
 fn access_for(command: Command) -> Access {
   match command {
     :init => :create
-    :add(_) | :link(_, _) | :unlink(_, _) | :remove(_) | :load(_) => :write
+    :add(_) | :link(_, _) | :prefer(_, _) | :unlink(_, _) | :remove(_) | :load(_) => :write
     :scan(_) | :position(_) | :forces(_, _) | :why(_, _) | :links(_) | :export | :check => :read
   }
 }
 
 fn run(folder: Path, command: Command) -> Reply {
   claim if succeeds
-      and command is :init | :add(_) | :link(_, _) | :unlink(_, _) | :remove(_) | :load(_) {
+      and command is :init
+        | :add(_)
+        | :link(_, _)
+        | :prefer(_, _)
+        | :unlink(_, _)
+        | :remove(_)
+        | :load(_) {
     if command is :load(loading) and loading.strict and result.is_no {
       pager.Pager.commit never called
     } else {
@@ -93,13 +101,14 @@ fn run(folder: Path, command: Command) -> Reply {
   }
 
   claim before pager.Pager.commit(_) {
-    command is :init | :add(_) | :link(_, _) | :unlink(_, _) | :remove(_) | :load(_)
+    command is :init | :add(_) | :link(_, _) | :prefer(_, _) | :unlink(_, _) | :remove(_) | :load(_)
   }
 
-  // A movement or a constraint that was only half stored, or half removed, is never committed.
+  // A movement or a constraint that was only half stored, moved or removed is never committed.
   claim before pager.Pager.commit(_) {
     not records.Records.add_movement failed _
       and not constraints.insert failed _
+      and not constraints.put_ahead failed _
       and not records.Records.remove_link failed _
       and not records.Records.remove_movement failed _
   }
@@ -116,6 +125,7 @@ fn run(folder: Path, command: Command) -> Reply {
     :init => Reply {}
     :add(added) => commands.add(edit store, added)
     :link(first, second) => commands.link(edit store, Constraint { first, second })
+    :prefer(first, second) => commands.prefer(edit store, Constraint { first, second })
     :unlink(first, second) => commands.unlink(edit store, Constraint { first, second })
     :remove(removed) => commands.remove(edit store, removed)
     :load(loading) => commands.load(edit store, lines, loading.strict)
@@ -146,6 +156,7 @@ fn main() -> u8 {
     return match failure {
       NotAStore(_) => report(exit_bad_request, "{options.store.text()} isn't a store")
       UnknownMovement(e) => report(exit_bad_request, "{e}")
+      SameMovement(e) => report(exit_bad_request, "{e}")
       BadLine(e) => report(exit_bad_request, "{e}; nothing was saved")
       CommitFailed(e) => report(
         exit_storage_failed,

@@ -76,6 +76,69 @@ test "a movement forces another by constraints, and not just by coming first" wi
   })
 }
 
+test "a planner puts the express ahead of the freight, until a link undoes it" with scenarios {
+  with_store(() => {
+    expect run_command("plan init") == CommandResult {}
+    timetable = """
+      add shunt
+      add freight
+      add local
+      add parcels
+      add express
+      add night mail
+      link shunt -> freight
+      link shunt -> local
+      link shunt -> express
+      link freight -> night mail
+      link express -> night mail
+      remove parcels
+      """
+    expect run_command("plan load", input: timetable)
+      == printed("removed 1 movement, 0 constraints\nadded 6 movements, 5 constraints; refused 0\n")
+    expect run_command("plan prefer express freight")
+      == printed("moved from 5 to 2: express\nmoved from 2 to 5: freight\n")
+    expect run_command("plan prefer express freight") == printed("already ahead: express\n")
+    expect run_command("plan prefer parcels local")
+      == failed(2, "there's no movement named \"parcels\"")
+    expect run_command("plan scan")
+      == printed("1 shunt\n2 express\n3 local\n5 freight\n6 night mail\n")
+
+    moves = "moved from 5 to 2: freight\nmoved from 2 to 5: express\n"
+    expect run_command("plan link freight express") == printed("added: freight -> express\n{moves}")
+    expect run_command("plan check") == printed("ok: 5 movements, 6 constraints\n")
+  })
+}
+
+test "a trade that would break a constraint is refused, until that's taken back" with scenarios {
+  with_store(() => {
+    plan = "link a -> c\nlink b -> e\nlink a -> b\nlink a -> e\nlink d -> e"
+    expect run_command("db load", input: plan).exit_code == 0
+    for (first, second) in [("a", "b"), ("a", "c"), ("a", "e"), ("b", "e"), ("d", "e")] {
+      before = pages_file()
+      expect run_command("db prefer e a")
+        == printed("refused: trading e and a would break {first} -> {second}\n", 1)
+      expect pages_file() == before
+      expect run_command("db unlink {first} {second}").exit_code == 0
+    }
+
+    expect run_command("db prefer e a") == printed("moved from 5 to 1: e\nmoved from 1 to 5: a\n")
+  })
+}
+
+test "a preference that's already met, or is a mistake, writes nothing" with scenarios {
+  with_store(() => {
+    before = pages_file()
+    expect run_command("db prefer a e") == printed("already ahead: a\n")
+    expect run_command("db prefer c c") == failed(2, "\"c\" can't be put ahead of itself")
+    for pair in ["x a", "a x", "x x"] {
+      expect run_command("db prefer {pair}") == failed(2, "there's no movement named \"x\"")
+    }
+
+    expect run_command("db load", input: "prefer e -> a").exit_code == 2
+    expect pages_file() == before
+  })
+}
+
 test "unlink takes back one constraint, and says whether it's still forced" with scenarios {
   with_store(() => {
     for pair in ["a c", "a e", "c e"] { expect run_command("db link {pair}").exit_code == 0 }
@@ -494,7 +557,8 @@ fn without_manifest(pages: [u8]) -> [u8] { pages[..pages.size - pages.size % pag
 test "an older journal is reported even after a kill has cut the manifest off" with scenarios {
   with_store(() => {
     older = journal_of("db link a e")
-    expect run_command(each("db link d b", "db unlink a e", "db remove c")).exit_code == 0
+    later = each("db link d b", "db prefer d b", "db unlink a e", "db remove c")
+    expect run_command(later).exit_code == 0
     write_file("db/pages", without_manifest(pages_file()))
     write_file("db/journal", older)
     expect run_command("db forces d b")

@@ -181,6 +181,14 @@ pub fn Records.renumber(edit self, moves: Moves) {
   }
 }
 
+// Has the movements at these two positions trade places, and returns their moves in that order.
+pub fn Records.trade(edit self, one: Position, other: Position) -> Moves {
+  moves = Map.of_pairs([(one, other), (other, one)])
+  @renumber(moves)
+  @areas.count_trade()
+  moves
+}
+
 fn Records.placements_for(edit self, moves: Moves) -> List<Placement> {
   spec stored = (old self).model()
   claim @has_only_read_since(old self)
