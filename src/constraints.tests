@@ -92,6 +92,43 @@ fn remove_and_compare(edit store: Records, edit accepted: List<Constraint>, name
   expect store.find_position(name) is none
 }
 
+// What `forces` and `why` would say of every pair.
+fn all_answers(edit store: Records, movements: [Text]) -> List<(Chain?, Chain?)> {
+  var answers = List<(Chain?, Chain?)>()
+  for first in movements {
+    for second in movements {
+      asked = Constraint { first, second }
+      answers.push((forcing_chain(edit store, asked), closed_loop(edit store, asked)))
+    }
+  }
+
+  answers
+}
+
+fn prefer_and_compare(edit store: Records, accepted: [Constraint], wanted: Constraint) {
+  before = scan(edit store)
+  old_places = places(before)
+  (from, to) = (old_places[wanted.first], old_places[wanted.second])
+  var traded = copy before
+  traded.swap(from, to)
+  new_places = places(traded)
+  broken = accepted
+    .filter(known => new_places[known.first] > new_places[known.second])
+    .min_by(known => (old_places[known.first], old_places[known.second]))
+
+  if from == to {
+    expect prefer(edit store, wanted) fails SameMovement { .. }
+  } else if from < to {
+    expect prefer(edit store, wanted) is :already_ahead
+  } else if broken is some(known) {
+    expect prefer(edit store, wanted) == :refused(Chain { movements: [known.first, known.second] })
+  } else {
+    expect prefer(edit store, wanted) is :traded(_)
+  }
+
+  expect scan(edit store) == if from > to and broken is none { traded } else { before }
+}
+
 fn expect_same_links(edit store: Records, accepted: [Constraint]) {
   var forward = List<(Text, Text)>(), backward = List<(Text, Text)>()
   order = scan(edit store)
@@ -161,6 +198,26 @@ test "the store and its export agree with a plain list, as things come and go" (
   expect not commands.load(edit rebuilt, lines, is_strict: true).is_no
   expect scan(edit rebuilt) == scan(edit store).filter(name => name != gap)
   expect_same_links(edit rebuilt, accepted)
+}
+
+test "preferences agree with a plain list, and change no constraint or answer" (seed: u32) {
+  set_time_limit(120s)
+  var rng = random.new(seed), accepted = List<Constraint>()
+  for _ in 0..3 {
+    var store = records.open("db", :create)
+    for _ in 0..25 { change_and_compare(edit store, edit accepted, edit rng) }
+    movements = scan(edit store).filter(name => name != gap)
+    answers = all_answers(edit store, movements)
+    for first in movements {
+      second = movements[rng.below(movements.size)]
+      prefer_and_compare(edit store, accepted, Constraint { first, second })
+    }
+
+    expect all_answers(edit store, movements) == answers
+    expect_same_links(edit store, accepted)
+    audit.check(edit store)
+    store.commit()
+  }
 }
 
 // A page holds 511 places in the order, 170 movements or 127 links.

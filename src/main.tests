@@ -471,6 +471,7 @@ table Concurrent | arguments: Str {
   add_y          | "db add y"
   link           | "db link d b"
   opposite_link  | "db link b d"
+  prefer         | "db prefer d b"
   unlink         | "db unlink d b"
   remove         | "db remove b d"
   load           | "db load"
@@ -517,6 +518,10 @@ test "whatever fails, a removal is all there or not there at all" with scenarios
   })
 }
 
+test "whatever fails, a trade is all there or not there at all" with scenarios {
+  with_store(() => check_all_or_nothing("db prefer d b", reads: ["db scan", "db check"]))
+}
+
 // Fails the command later each time, until its journal is saved and it has written half of a page.
 fn stop_in_first_write(arguments: Str) {
   before = pages_file()
@@ -543,6 +548,16 @@ test "whatever fails, a change on top of a leftover journal is all there or not 
   })
 }
 
+test "repeating an interrupted prefer finishes the trade, and doesn't undo it" with scenarios {
+  with_store(() => {
+    stop_in_first_write("db prefer d b")
+    expect run_command("db prefer d b") == printed("already ahead: d\n")
+    expect read_file_bytes("db/journal") is none
+    power_loss()
+    expect run_command("db scan") == printed("1 a\n2 d\n3 c\n4 b\n5 e\n")
+  })
+}
+
 // Makes a command's change, and returns a copy of its journal.
 fn journal_of(arguments: Str) -> List<u8> {
   stop_in_first_write(arguments)
@@ -562,6 +577,17 @@ test "an older journal is reported even after a kill has cut the manifest off" w
     write_file("db/pages", without_manifest(pages_file()))
     write_file("db/journal", older)
     expect run_command("db forces d b")
+      == failed(3, "the store is damaged: the journal is older than the pages")
+  })
+}
+
+test "the journal of one trade is reported as older than the next" with scenarios {
+  with_store(() => {
+    older = journal_of("db prefer d b")
+    expect run_command("db prefer b d").exit_code == 0
+    write_file("db/pages", without_manifest(pages_file()))
+    write_file("db/journal", older)
+    expect run_command("db scan")
       == failed(3, "the store is damaged: the journal is older than the pages")
   })
 }
@@ -641,6 +667,21 @@ test "when a train is cancelled as two planners link it, none of its constraints
     if results[1].exit_code == 0 { expect repeated == printed("not there: c\n") }
     power_loss()
     expect run_command("db check") == printed("ok: 4 movements, 0 constraints\n")
+  })
+}
+
+test "when two planners prefer a train as a third links it, the constraint holds" with scenarios {
+  with_store(() => {
+    changes = ["db prefer e a", "db link c e", "db prefer e b"]
+    results = simulate(() => tasks.map(changes, change => run_command(change)))
+
+    expect run_command("db add f") == printed("6 f\n")
+    power_loss()
+    expect run_command("db check").stdout.starts_with("ok: 6 movements")
+    expect run_command("db position d") == printed("4 d\n")
+    if results[1].exit_code == 0 {
+      expect run_command("db forces c e") == printed("yes: c -> e\n")
+    }
   })
 }
 

@@ -151,7 +151,22 @@ def cancelled_trains(count):
         assert order(store, "check") == f"ok: {len(kept):,} movements, {len(links):,} constraints\n"
 
 
+def distant_preference(count):
+    """Trades the two ends of a long timetable, across a chain that neither is part of."""
+    load_and_verify("preferred", range(count), [(at, at + 1) for at in range(1, count - 2)])
+    last, chain_end = f"m{count - 1}", f"m{count - 2}"
+    assert order("preferred", "prefer", last, "m0").splitlines() == [
+        f"moved from {count} to 1: {last}",
+        f"moved from 1 to {count}: m0",
+    ]
+    refusal = f"refused: trading {chain_end} and {last} would break m{count - 3} -> {chain_end}\n"
+    assert order("preferred", "prefer", chain_end, last, exit_code=1) == refusal
+    assert scan("preferred") == [last, *(f"m{at}" for at in range(1, count - 1)), "m0"]
+    assert order("preferred", "check") == f"ok: {count:,} movements, {count - 3:,} constraints\n"
+
+
 shuffled_timetable(20_000, 60_000)
 growing_timetable(5, 2_000)
 reversed_chain(3_000)
 cancelled_trains(100_000)
+distant_preference(100_000)
