@@ -120,12 +120,42 @@ pub fn remove(edit records: Records, constraint: Constraint) -> Bool {
 
 // Has two movements trade positions, if that's needed to put the first ahead. Nothing is stored.
 pub fn prefer(edit records: Records, wanted: Constraint) -> Preference {
+  claim before put_ahead(_, link) { was_looked_up(wanted, link) }
+  claim if succeeds {
+    last put_ahead returned outcome and identical(outcome, result)
+  }
+
+  claim put_ahead.calls.size <= 1
+  claim never uses pager.Pager.change_page except [put_ahead]
+
   link = look_up(edit records, wanted)
   if link.first == link.second { fail SameMovement { name: wanted.first } }
   put_ahead(edit records, link)
 }
 
 fn put_ahead(edit records: Records, wanted: Link) -> Preference {
+  spec before = (old records).model()
+  claim if succeeds {
+    (result is :already_ahead) == (wanted.first <= wanted.second)
+  }
+
+  claim if succeeds and result is not :traded(_) { records.has_only_read_since(old records) }
+  claim if succeeds and records.reads_agree() and before.is_sound() {
+    match result {
+      :traded(_) => before.can_trade(wanted.first, wanted.second)
+        and records.model().has_traded(wanted.first, wanted.second, before)
+      :refused(_) => not before.can_trade(wanted.first, wanted.second)
+      :already_ahead => true
+    }
+  }
+
+  // The harm that must never happen: a constraint is broken, lost or made up.
+  claim if succeeds and records.reads_agree() and before.is_sound() {
+    records.model().is_sound()
+      and records.model().keeps_links_of(before)
+      and records.model().link_count() == before.link_count()
+  }
+
   if wanted.first <= wanted.second { return :already_ahead }
   match broken_by_trade(edit records, wanted.second, wanted.first) {
     some(broken) => :refused(with_names(edit records, broken))
@@ -136,6 +166,17 @@ fn put_ahead(edit records: Records, wanted: Link) -> Preference {
 // Returns the first stored link, in listing order, that would point backward if the movements at
 // these positions traded places.
 fn broken_by_trade(edit records: Records, earlier: Position, later: Position) -> Link? {
+  require earlier < later
+  spec stored = (old records).model()
+  claim records.has_only_read_since(old records)
+  claim if succeeds and records.reads_agree() and stored.is_sound() {
+    match result {
+      some(link) => stored.links().has(link) and model.trade_breaks(link, later, earlier)
+      none => 1 <= earlier and later <= stored.movement_count() and stored.can_trade(later, earlier)
+    }
+  }
+
+  proof model.links_point_forward(stored)
   if records.neighbors(earlier, :forward).min() is some(second) and second <= later {
     return Link { first: earlier, second }
   }

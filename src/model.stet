@@ -224,6 +224,28 @@ pub spec fn Model.has_applied(self, moves: Moves, earlier: Model) -> Bool {
     }
 }
 
+// Where the movement at this position would be, if those at `one` and `other` traded places.
+pub spec fn traded(position: Position, one: Position, other: Position) -> Position {
+  if position == one { other } else if position == other { one } else { position }
+}
+
+pub spec fn trade_breaks(link: Link, one: Position, other: Position) -> Bool {
+  traded(link.first, one, other) >= traded(link.second, one, other)
+}
+
+pub spec fn Model.can_trade(self, one: Position, other: Position) -> Bool {
+  every link in @links() { not trade_breaks(link, one, other) }
+}
+
+// These two movements have traded places, and every other is where it was, as is every gap.
+pub spec fn Model.has_traded(self, one: Position, other: Position, earlier: Model) -> Bool {
+  @movement_count() == earlier.movement_count()
+    and @keeps_gaps_of(earlier)
+    and every id in 0..@movement_count() {
+      @position(id) == traded(earlier.position(id), one, other)
+    }
+}
+
 // The moves only trade this store's positions, and leave its links pointing forward.
 pub spec fn Model.allows(self, moves: Moves) -> Bool {
   opaque

@@ -183,7 +183,21 @@ pub fn Records.renumber(edit self, moves: Moves) {
 
 // Has the movements at these two positions trade places, and returns their moves in that order.
 pub fn Records.trade(edit self, one: Position, other: Position) -> Moves {
+  spec before = (old self).model()
+  spec is_ready = before.is_sound()
+    and 1 <= min(one, other)
+    and max(one, other) <= before.movement_count()
+    and before.can_trade(one, other)
+  claim (old self).reads_agree() or not @reads_agree()
+  claim if succeeds and @reads_agree() and is_ready {
+    @model().is_sound()
+      and @model().has_traded(one, other, before)
+      and @model().keeps_links_of(before)
+      and @model().link_count() == before.link_count()
+  }
+
   moves = Map.of_pairs([(one, other), (other, one)])
+  proof if is_ready { model.trade_is_allowed(before, one, other, moves) }
   @renumber(moves)
   @areas.count_trade()
   moves
@@ -396,7 +410,8 @@ pub fn Records.neighbors(edit self, position: Position, direction: Direction) ->
   spec stored = (old self).model()
   claim @has_only_read_since(old self)
   claim if succeeds and @reads_agree() and stored.is_sound() {
-    search.lists_neighbors(stored.links(), position, direction, result)
+    1 <= position <= stored.movement_count()
+      and search.lists_neighbors(stored.links(), position, direction, result)
   }
 
   proof model.every_position_is_taken(stored)

@@ -141,6 +141,13 @@ pub proof fn accepted_moves_make_room(model: Model, added: Link, moves: Moves) {
   }
 }
 
+pub proof fn trade_is_allowed(model: Model, one: Position, other: Position, moves: Moves) {
+  require 1 <= min(one, other) and max(one, other) <= model.movement_count()
+  require model.can_trade(one, other)
+  require every position: Position { moved(moves, position) == traded(position, one, other) }
+  claim model.allows(moves)
+}
+
 // Some links may have been marked as removed, and nothing else has changed.
 pub spec fn has_only_lost_links(after: Model, before: Model) -> Bool {
   after.words.has_same(:order, before.words)
