@@ -1,5 +1,5 @@
 # Stored Order of Events
-`order` keeps train movements on disk, in an order that respects every "this comes before that" constraint. When a new constraint points backward, it searches only between the two positions, and the affected movements trade places. A constraint that would close a loop is refused, and the loop is shown. Constraints and movements can be taken back, which moves nothing else.
+`order` keeps train movements on disk, in an order that respects every "this comes before that" constraint. When a new constraint points backward, it searches only between the two positions, and the affected movements trade places. A constraint that would close a loop is refused, and the loop is shown. Constraints and movements can be taken back, which moves nothing else. Two movements can also trade places by hand, if that breaks no constraint.
 
 Build it with `stet build -o tmp/order`, and put that on your PATH. A store is a folder, here `plan`.
 
@@ -23,6 +23,11 @@ Build it with `stet build -o tmp/order`, and put that on your PATH. A store is a
     2 local
     3 freight
     4 night mail
+    $ order plan prefer "night mail" local
+    refused: trading night mail and local would break freight -> night mail
+    $ order plan prefer local express
+    moved from 2 to 1: local
+    moved from 1 to 2: express
     $ order plan remove freight
     removed: express -> freight
     removed: freight -> night mail
@@ -33,6 +38,7 @@ Build it with `stet build -o tmp/order`, and put that on your PATH. A store is a
 | `init` | Creates an empty store |
 | `add NAME...` | Adds movements at the end of the order |
 | `link FIRST SECOND` | Requires FIRST to come before SECOND, and lists what moved |
+| `prefer FIRST SECOND` | Has the two trade positions, unless FIRST is already ahead. It's refused if that would break a constraint. It isn't remembered, so a later `link` may undo it |
 | `unlink FIRST SECOND` | Removes that constraint, and shows a chain if FIRST still forces SECOND |
 | `remove NAME...` | Removes movements with their constraints, and leaves their positions empty for good |
 | `load [--strict]` | Applies the `add NAME`, `link FIRST -> SECOND`, `unlink FIRST -> SECOND` and `remove NAME` lines on standard input, in order and as one change. With `--strict`, it saves nothing if a link is refused |
@@ -51,15 +57,18 @@ The file `pages` has checksummed pages of 4 KB, which are read as they're needed
 
 A removed record is marked where it lies. So removing a movement with a few constraints is as quick as a `link`, even if it's linked to a busy junction. The space isn't reused, and searches still step over removed links: a `load` that links and unlinks one pair 20,000 times takes 5 s. Loading an `export` into a new store gives a compact copy, with no gaps. Earlier builds refuse a store once something has been removed from it.
 
-A `link` that moves little takes a few milliseconds, even among a million movements. There, about half of that goes on the manifest, which has 8 bytes for each page, and is read and written whole. Loading 15,000 constraints on 5,000 shuffled movements takes 0.3 s. A load's time follows how much has to move, so nine times as many of both take 44 s, while a million that are already in order take 1.3 s. A command holds the pages that it touches in memory, and needs about four times their size to commit them.
+Page 0 counts `prefer`'s trades, so that a journal from before one is known to be older. That needs no new format: earlier builds still open the store and keep the count, but don't look at it.
+
+A `link` that moves little takes a few milliseconds, even among a million movements, and so does a `prefer`, however far apart its two are. There, about half of that goes on the manifest, which has 8 bytes for each page, and is read and written whole. Loading 15,000 constraints on 5,000 shuffled movements takes 0.3 s. A load's time follows how much has to move, so nine times as many of both take 44 s, while a million that are already in order take 1.3 s. A command holds the pages that it touches in memory, and needs about four times their size to commit them.
 
 ## What's proved
 A store is *sound* if every movement has its own position, the order respects every stored constraint, none is stored twice or names a removed movement, and each movement's lists hold exactly its links (src/model.stet). A constraint that was removed doesn't count as stored. These are proved of the stored records, for calls that don't fail, provided that each word of a record reads back as it was last written:
 - A new store is sound, and adding a movement or a constraint keeps it sound and loses no constraint.
 - Removing a constraint takes away just that one, and finds it exactly when it's stored. Removing a movement takes away just that movement and the constraints that name it. Both keep the store sound, add no constraint and move nothing.
-- Nothing else writes a record, and if adding or removing fails halfway, nothing is committed.
+- `prefer` has its two movements trade positions exactly when the first is behind, and every stored constraint would still point forward. Otherwise it changes no record. It moves no other movement, fills no empty position, adds or removes no constraint, and keeps the store sound. The constraint that's found for a refusal is stored, and the trade would break it.
+- Nothing else writes a record, and if adding, trading or removing fails halfway, nothing is committed.
 - An accepted constraint is stored the right way round, and the movements go exactly where the algorithm sent them. A refused or repeated one changes no record.
-- Movements outside the stretch keep their positions, and the search never asks for their links. Apart from the new constraint's two, a movement only moves if a stored constraint names it. Adding a movement moves no other, and an empty position is never filled.
+- When a constraint is added, movements outside the stretch keep their positions, and the search never asks for their links. Apart from the new constraint's two, a movement only moves if a stored constraint names it. Adding a movement moves no other, and an empty position is never filled.
 - A constraint is refused exactly when it would close a loop, and the rest of the loop that's found is made of stored constraints.
 - One movement is found to force another exactly when a chain of stored constraints leads to it, and the chain that's found is real.
 - The constraints that are found for one movement, to list or to export, are exactly its stored ones.
@@ -76,6 +85,8 @@ These are proved of the calls that are made to the disk:
 - That words read back as they were written, across pages and from one command to the next. This is what joins the two groups of proofs.
 - That names lead to the right movements, that a new movement is added and goes last, and that the replies name the right movements and a shortest chain. The store is compared with a plain list of constraints after each change, on up to 600 movements, and the built program with another model, on 10,000.
 - The order of listings, the counts in replies, that `scan` and `export` cover every remaining movement, that a removed name is unknown until it's added again, and that loading an export gives the same store. Removals are compared with the plain list on 8 names, and in the built program on 100,000 movements.
+- That `prefer` rejects a name that's unknown or given twice, lists the right moves, shows the first constraint that's in the way, and leaves the very chains that `forces` and `why` show as they were. It's compared with the plain list on 8 names, and run in the built program on 100,000 movements.
+- That a journal from before a trade is reported as older. That the previous build opens a store after a trade, and keeps the count, was tried by hand.
 - That the first removal puts a store in format 3. That the previous build then refuses it was tried by hand.
 - That a change is all there or not at all after a kill, a power cut or a disk failure, and that a confirmed one is kept. These are simulated at each file operation, also for a writer that's finishing a leftover journal as it makes its own change. The built program is killed as it commits, too.
 - That commands which run at the same time act as if they took turns, and that a stream of questions doesn't keep a change out.
