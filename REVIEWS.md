@@ -1,0 +1,61 @@
+# Reviews
+
+## 2027-01-08, at 7cfa307
+
+### What was tried
+All of this was on the built program, and only what's listed below went wrong.
+- 4,800 random steps against a separate model, with odd names, gaps, `prefer` and strict loads. About 660 commands were killed or got a disk error at a system call, often on top of a leftover journal.
+- 900 damaged files (a flipped bit, a cut, an older page), and backups beside journals from other times.
+- Eight planners at once, stores reached through links or inside one another, `export` piped into `load` on the same store, and closed or full output.
+- A million movements in one chain, a chain entered backward, and busy junctions.
+
+Power cuts weren't tried.
+
+### Bugs
+In the first two, `no_room` makes a small commit fail once its journal is saved:
+
+    no_room() { (trap '' XFSZ; ulimit -f 20; "$@" 2>&1) | cat; }   # bash
+
+**1. A backup in format 1 is overwritten by a later journal that doesn't fit it.**
+
+    mkdir plan; cp src/format_1/pages plan/   # the backup; check says ok
+    order plan add f
+    no_room order plan link a c               # leaves a journal
+    cp src/format_1/pages plan/               # put the backup back
+    order plan init
+
+- Right: exit 3, with `pages` untouched. NOTES.md says so of a backup's `pages` beside a later journal that lacks a page that differs, and README.md says that it's reported as damage. The same steps with a backup in format 2 do that.
+- Seen: `init` exits with 0, rewrites `pages` and removes the journal. From then on `scan`, `export` and `check` exit with 3 (`page 4 isn't the copy that the manifest lists`, or page 1). If the backup was moved in and not copied, the only good copy is gone.
+- `init` also exits with 0 and leaves a damaged store if the `pages` is in format 2, from a backup that was taken after a kill in mid-commit.
+
+**2. A mixed `load` whose commit fails tells the planner to run it again, which changes the outcome.**
+
+    order plan init; order plan add express freight; order plan link express freight
+    printf 'link freight -> express\nunlink express -> freight\n' > change
+    no_room order plan load < change
+    order plan load < change                  # as the message says
+
+- Right: the message mustn't advise a repeat here. NOTES.md says that running a failed command again settles it "except for a `load` that mixes removals with additions", and to look first. One run refuses the link, and leaves no constraint.
+- Seen: exit 3 and `the change may not have been saved, so run it again`, though it was saved. The repeat exits with 0, stores `freight -> express` and moves both.
+- It needs no refusal. On a store of `relief` and `local`, `remove relief`, `add relief`, `add shunt` puts relief before shunt. With the last sync of `pages` failing, the same advice is given, and the repeat puts shunt first.
+
+**3. A `load` around a busy junction takes minutes, though each link moves at most two movements.**
+
+    order plan init
+    { echo 'add junction'
+      seq -f 'add in%.0f' 100000; seq -f 'add out%.0f' 100000
+      seq -f 'link junction -> out%.0f' 100000; seq -f 'link in%.0f -> junction' 100000
+    } | order plan load
+
+- Right: seconds at most. README.md says that "a load's time follows how much has to move". With the two groups of links swapped, the same moves take 0.3 s.
+- Seen: 156 s, during which the store is locked. With 50,000 on each side it's 37 s, with 20,000 it's 6 s, and with 5,000 it's 0.4 s.
+
+### For the owner to decide
+These aren't counted as bugs, and README.md or NOTES.md names most of them. Each was seen, and could hurt.
+- **A restore can be undone without a word.** If only `pages` is put back, beside the journal of an interrupted `remove a`, then `a` stays removed and `check` says ok.
+- **An older journal can drop confirmed changes,** if the manifest and the first page are both spoiled. A confirmed `c -> d` was gone, `forces c d` said no, and `check` said ok.
+- **A stale page in a format 1 store gives wrong answers.** With `a -> b` confirmed, `forces a b` said no and `link b a` was accepted. Only `check` noticed.
+- **One suspended command can hold up everyone, with no message.** With a `check` stopped and an `add` waiting for it, `position` waited too.
+- **Input that's cut in mid-line is loaded as it stands.** `link a -> IC 12` without its last two bytes stored `a -> IC 1`, with exit 0. An export has no end mark to show that it's whole.
+- **A comment after a line is part of the name.** `remove c # cancelled` prints `not there` and exits with 0, even under `--strict`, and `c` stays.
+- **A leftover journal ignores the permissions of `pages`.** With `pages` at 600, the journal was at 644, with names in it.
