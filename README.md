@@ -62,27 +62,33 @@ Page 0 counts `prefer`'s trades, so that a journal from before one is known to b
 A `link` that moves little takes a few milliseconds, even among a million movements, and so does a `prefer`, however far apart its two are. There, about half of that goes on the manifest, which has 8 bytes for each page, and is read and written whole. Loading 15,000 constraints on 5,000 shuffled movements takes 0.3 s. A load's time follows how much has to move, so nine times as many of both take 44 s, while a million that are already in order take 1.3 s. A command holds the pages that it touches in memory, and needs about four times their size to commit them.
 
 ## What's proved
-A store is *sound* if every movement has its own position, the order respects every stored constraint, none is stored twice or names a removed movement, and each movement's lists hold exactly its links (src/model.stet). A constraint that was removed doesn't count as stored. These are proved of the stored records, for calls that don't fail, provided that each word of a record reads back as it was last written:
-- A new store is sound, and adding a movement or a constraint keeps it sound and loses no constraint.
-- Removing a constraint takes away just that one, and finds it exactly when it's stored. Removing a movement takes away just that movement and the constraints that name it. Both keep the store sound, add no constraint and move nothing.
-- `prefer` has its two movements trade positions exactly when the first is behind, and every stored constraint would still point forward. Otherwise it changes no record. It moves no other movement, fills no empty position, adds or removes no constraint, and keeps the store sound. The constraint that's found for a refusal is stored, and the trade would break it.
-- Nothing else writes a record, and if adding, trading or removing fails halfway, nothing is committed.
-- An accepted constraint is stored the right way round, and the movements go exactly where the algorithm sent them. A refused or repeated one changes no record.
-- When a constraint is added, movements outside the stretch keep their positions, and the search never asks for their links. Apart from the new constraint's two, a movement only moves if a stored constraint names it. Adding a movement moves no other, and an empty position is never filled.
-- A constraint is refused exactly when it would close a loop, and the rest of the loop that's found is made of stored constraints.
+A store is *sound* if every movement has its own position, and the order respects every stored constraint. Also, no constraint is stored twice or names a removed movement, and each movement's record lists exactly its own constraints (src/model.stet). A constraint that was removed doesn't count as stored.
+
+These are proved of the operations on a sound store's records:
+- A new store is sound, and every change keeps it sound. Only adding, trading and removing write a record, and if one of them fails halfway, nothing is committed.
+- Adding a movement moves no other, and loses no constraint.
+- A constraint is refused exactly when it would close a loop, and the rest of the loop that's found is made of stored constraints. A refused or repeated constraint changes no record.
+- An accepted constraint is stored the right way round, and no other is lost. Movements outside the stretch between its two keep their positions, and aren't searched from.
+- Apart from a new constraint's own two, a movement that has no constraints keeps its position. That's proved of the moves that are planned. That those are the moves made is only tested.
+- `prefer` has its two movements trade positions exactly when the first is behind, and the trade would break no stored constraint. Otherwise it changes no record. It moves no other movement, and adds or removes no constraint. The constraint that's found for a refusal is stored, and the trade would break it.
+- Removing a constraint takes away just that one, and finds it exactly when it's stored. Removing a movement takes away just that movement and the constraints that name it. Neither adds a constraint or moves anything.
+- An empty position is never filled.
 - One movement is found to force another exactly when a chain of stored constraints leads to it, and the chain that's found is real.
 - The constraints that are found for one movement, to list or to export, are exactly its stored ones.
 
-Those proofs start once names have been turned into positions, and stop before the reply is worded.
+Those proofs start once a request has been read and its names looked up, and stop before the reply is worded. They assume that records read back as they were written. They say what an operation does if it succeeds, and not that it will succeed.
 
-These are proved of the calls that are made to the disk:
-- The journal that's saved has exactly the changed pages and a manifest with their checksums, and decodes to the same. A leftover journal's pages count as changed.
+These are proved of how a change is committed:
+- The journal that's saved holds exactly the changed pages and a manifest with their checksums, and decodes to the same. The pages in a journal that a crash left behind count as changed.
 - A commit only writes what's in its journal, and only after that has been saved.
 - A commit only succeeds, or removes its journal, once every changed page and then the manifest have been written and synced. With no changed pages, it may just succeed.
-- A command which can change the store only succeeds if its commit did, except that a strict `load` which reports a refusal hasn't committed. A question never commits.
+- A command that can change the store only succeeds if its commit did. A question never commits, and nor does a strict `load` that reports a refusal.
+
+Those proofs are about which calls are made to the disk, and in what order. That a store survives a crash is only tested.
 
 ## What's only tested
-- That words read back as they were written, across pages and from one command to the next. This is what joins the two groups of proofs.
+- That records read back as they were written, across pages and from one command to the next. This is what joins the two groups of proofs.
+- That arguments and `load`'s lines are read correctly, that each leads to the right operation and no other, and that the exit code is right.
 - That names lead to the right movements, that a new movement is added and goes last, and that the replies name the right movements and a shortest chain. The store is compared with a plain list of constraints after each change, on up to 600 movements, and the built program with another model, on 10,000.
 - The order of listings, the counts in replies, that `scan` and `export` cover every remaining movement, that a removed name is unknown until it's added again, and that loading an export gives the same store. Removals are compared with the plain list on 8 names, and in the built program on 100,000 movements.
 - That `prefer` rejects a name that's unknown or given twice, lists the right moves, shows the first constraint that's in the way, and leaves the very chains that `forces` and `why` show as they were. It's compared with the plain list on 8 names, and run in the built program on 100,000 movements.
