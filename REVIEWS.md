@@ -59,3 +59,57 @@ These aren't counted as bugs, and README.md or NOTES.md names most of them. Each
 - **Input that's cut in mid-line is loaded as it stands.** `link a -> IC 12` without its last two bytes stored `a -> IC 1`, with exit 0. An export has no end mark to show that it's whole.
 - **A comment after a line is part of the name.** `remove c # cancelled` prints `not there` and exits with 0, even under `--strict`, and `c` stays.
 - **A leftover journal ignores the permissions of `pages`.** With `pages` at 600, the journal was at 644, with names in it.
+
+## 2027-01-08, second review, at c5d145f
+The code hasn't changed since the review above, so its findings stand. This one looked elsewhere.
+
+### What was tried
+All of this was on the built program, and only what's listed below went wrong.
+- 67,000 simulated power cuts, made by replaying a command's system calls and losing or tearing what wasn't synced. Three quarters came on top of a leftover journal, and 6,000 interrupted the format 1 build. Each change was all there or not at all.
+- Three earlier builds, on stores that this one had changed or was killed in.
+- Every Unicode character in a name, through `load` and `export`. Names and folders that look like options, odd paths, 100,000 arguments, and non-blocking pipes.
+- 48 planners at once, backups taken as planners write, and a signal or a restore while a command waits for its turn.
+- Recovery from a journal of 4.3 GB, and from one with 8 million movements. Timetables of 2,500 trains with 40 stops each, and densely linked groups.
+
+Several user accounts and real power cuts weren't tried.
+
+### Bugs
+None of these damages a store, and each needs an unusual situation.
+
+**1. A densely linked `load` takes minutes, though nothing moves.** Here every arrival comes before every departure:
+
+    order plan init
+    { seq -f 'add in%.0f' 2000; seq -f 'add out%.0f' 2000
+      for i in $(seq 2000); do seq -f "link in$i -> out%.0f" 2000; done
+    } | order plan load
+
+- Right: a few seconds. README.md says that "a load's time follows how much has to move", and that a million already in order take 1.3 s. The same number of constraints (4 million), spread over a million movements, takes 2.8 s.
+- Seen: 185 s, during which the store is locked. With 1,500 on each side it's 76 s, and with 1,000 it's 7 s. Loading the store's own `export` into a new one is as slow, though `check` takes 0.8 s. Unlike in bug 3 above, every link already points forward.
+
+**2. A refused command says that it "was done" if its output can't be written,** as when a log's disk is full.
+
+    order plan init; order plan add a b; order plan link a b
+    printf 'add c\nlink b -> a\n' | order plan load --strict > /dev/full
+
+- Right: a message that says that nothing was saved, or at least doesn't say "done", which README.md sets against "refused". With the output and exit 1 both lost, it's all that the planner has to go on.
+- Seen: exit 3 and `the command was done, but its output is incomplete`, the very words that follow a saved change. Nothing was saved, and `c` isn't there. A refused `link` or `prefer` says the same.
+
+**3. A writer that waited through a restore can confirm a constraint that the store doesn't have.** Here `flock` stands for a slow question:
+
+    order plan init; order plan add a b; cp plan/pages backup; order plan link a b
+    flock -s plan/pages sleep 3 &
+    sleep 1; order plan link a b &
+    sleep 1; mv backup plan/pages; wait
+
+- Right: exit 3. NOTES.md says so of "a writer whose `pages` has been replaced or changed by hand before it commits", and an `add` of a new name does that.
+- Seen: `already there: a -> b` and exit 0, a second after the restore. Then `forces a b` says no, and `link b a` is accepted. Likewise `remove c` says `not there` and exits with 0, though the restored store has `c`. Replacing the whole folder gives the same.
+
+### For the owner to decide
+These aren't counted as bugs, but could hurt.
+- **A backup that's taken while planners write can be useless, with no warning.** NOTES.md says to copy the whole folder, but not to stop work first. With two planners linking among 100,000 movements, 35 of 416 copies by `cp -r` seemed to succeed, yet `check` and `export` found them damaged.
+- **A backup made of hard links changes with the store.** After `cp -al plan snap`, `order plan remove a` took `a` from `snap` too.
+- **One flipped bit in the manifest puts every record out of reach.** It's rightly reported, but `export` then refuses, though all the pages are sound, and nothing can salvage them.
+- **One planner's leftover journal may stop the others from writing.** Finishing it needs permission to write the journal itself, which a colleague lacks at 644. With that denial injected by `strace`, `add` and `init` exited with 3 and said to run it again. Try this with two real accounts.
+- **A file whose lines end in a bare CR, and that begins with a comment, loads nothing.** It says `added 0 movements` and exits with 0, even under `--strict`.
+- **Names that look the same can differ.** `remove Zürich`, with the dots as a separate character, prints `not there: Zürich` and exits with 0, and the movement stays.
+- **The format 1 build calls a sound, newer store damaged,** which invites a needless restore. After a removal, 4a7e63e exits with 3 and says `the last page is cut short`. NOTES.md has earlier builds say that it isn't a store, as the format 2 build does.
