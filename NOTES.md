@@ -1,7 +1,7 @@
 # Notes
 
 ## Open questions
-- What should `prefer` do when the trade would break a constraint? The ticket has the two trade "however far apart they are", but rule 1 comes first, and rules 11 and 12 leave no other way to make room. So for now it's refused, even if FIRST could get ahead by moving others too.
+None.
 
 ## Rules that must always hold
 1. Every movement has one position, which no other movement has, and it comes before all that it's constrained to come before.
@@ -25,7 +25,7 @@
 - Adding a store, a movement or a constraint that's already there succeeds, and changes nothing. A constraint that others already imply is still stored.
 - A movement doesn't force itself, and linking it to itself is refused as a loop.
 - `why` exits as `link` would: with 1 if it shows a loop.
-- `prefer` is refused exactly when the trade would put a stored constraint the wrong way round. It then changes nothing, shows the first such constraint in listing order, and exits with 1.
+- `prefer` is refused exactly when the trade would put a stored constraint the wrong way round, even if FIRST could get ahead by moving others too. It then changes nothing, shows the first such constraint in listing order, and exits with 1.
 - A preference isn't remembered, so a later `link` may undo it. `forces` and `why` answer as they did before it, with the same chains.
 - Naming one movement twice in `prefer` is a mistake in the request, and exits with 2.
 - `load` skips blank lines and those that begin with `#`. If a line is malformed, or a `link` names a movement that's unknown at that line, nothing is saved. An `unlink` or `remove` of something that isn't there is no mistake, and no refusal.
