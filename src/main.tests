@@ -777,3 +777,50 @@ test "whatever fails, a change that upgrades format 1 is all there or not at all
     check_all_or_nothing("db link e b", reads: ["db scan", "db check"])
   })
 }
+
+fn store_files() -> (List<u8>, List<u8>?) { (pages_file(), read_file_bytes("db/journal")) }
+
+// Questions and changes alike report damage, and touch neither file.
+fn expect_left_alone() {
+  before = store_files()
+  for command in ["init", "add g", "link a e", "position a", "check"] {
+    result = run_command("db {command}")
+    expect result.exit_code == 3 and result.stdout == ""
+    expect result.stderr.starts_with("order: the store is damaged: ")
+    expect store_files() == before
+  }
+}
+
+test "a backup in format 1 isn't overwritten by a journal from after its upgrade" with scenarios {
+  with_store(() => {
+    write_file("db/pages", format_1_pages)
+    expect run_command("db add f").exit_code == 0
+    stop_in_first_write("db link a c")
+    write_file("db/pages", format_1_pages)
+    expect_left_alone()
+  })
+}
+
+// The same build wrote this, for an interrupted `link a c` that followed `add f`.
+const later_format_1_journal: [u8] = embed "format_1/later_journal"
+
+test "a backup in format 1 isn't overwritten by a later journal in format 1" with scenarios {
+  with_store(() => {
+    write_file("db/pages", format_1_pages)
+    write_file("db/journal", later_format_1_journal)
+    expect_left_alone()
+  })
+}
+
+test "pages that were copied after a kill in mid-commit aren't overwritten by a later journal"
+    with scenarios {
+  with_store(() => {
+    expect run_command("db link a e").exit_code == 0
+    stop_in_first_write("db link a b")
+    backup = pages_file()
+    expect run_command("db add f").exit_code == 0
+    stop_in_first_write("db link a c")
+    write_file("db/pages", backup)
+    expect_left_alone()
+  })
+}
