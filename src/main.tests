@@ -629,9 +629,8 @@ test "pages and a journal from any two times keep every change, or are reported"
 
     // A crash leaves a journal beside the pages from just before it, so that isn't damage.
     expect checked.exit_code == 3 and journal_time != pages_time + 1
-
-    // Without the journal, whole pages would be a sound store.
-    if is_whole { expect recovery.exit_code == 3 and pages_file() == pages }
+    expect recovery.exit_code == 3 and pages_file() == pages
+    expect read_file_bytes("db/journal") == journals[journal_time]
   })
 }
 

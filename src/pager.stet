@@ -50,6 +50,11 @@ pub fn open(store: Path, access: Access) -> Pager {
     }
   }
 
+  // The harm that must never happen: a journal is finished over pages that it doesn't fit.
+  claim if succeeds and access is not :read {
+    last journal.load returned leftover and was_seen_to_fit(leftover)
+  }
+
   claim if succeeds { journal.load returned _ }
   claim before journal.load(_) { io.File.lock(shared: access is :read) returned _ }
 
@@ -88,6 +93,23 @@ pub fn open(store: Path, access: Access) -> Pager {
     cache,
     committed,
     had_manifest,
+  }
+}
+
+// Each page that the journal lists but lacks has been read whole, and is the copy that's listed.
+spec fn was_seen_to_fit(leftover: Journal?) -> Bool {
+  if leftover is some(found) and found.manifest is some(next) {
+    every number, listed in next.checksums { found.pages.has(number) or was_read(number, listed) }
+  }
+}
+
+spec fn was_read(number: Size, checksum: u64) -> Bool {
+  any io.File.read_exact(_, at, size) returned found {
+    at == number * page_size
+      and size == page_size
+      and found is some(bytes)
+      and damage.verified(bytes, number) is some(contents)
+      and damage.checksum(contents, number) == checksum
   }
 }
 

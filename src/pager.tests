@@ -124,6 +124,30 @@ test "a writer that's stopped while it finishes a journal keeps that, and all of
   }
 }
 
+test "a journal is finished over a copy from any moment exactly if its other pages are the same" {
+  grow_and_mark(1)
+  grow_and_mark(1)
+  changed: List<List<Size>> = [[], [1], [0, 1], [2, 3]]
+  (stopped, _) = interrupted_commit(each(changed), 2)
+  backup = copy stopped.files["db/pages"]
+  leave_journal(7)
+  (own, leftover) = (copy Fs.files["db/pages"], copy Fs.files["db/journal"])
+  later_marks = marks()
+
+  Fs.files["db/pages"] = backup
+  if [0, 2, 3, 4].all(number => page_of(backup, number) == page_of(own, number)) {
+    open("db", :write).commit()
+    expect marks() == later_marks
+  } else {
+    expect open("db", :write) fails Damaged { .. }
+    expect Fs.files["db/pages"] == backup and Fs.files["db/journal"] == leftover
+  }
+}
+
+fn page_of(file: [u8], number: Int) -> [u8]? {
+  file.slice(number * page_size, (number + 1) * page_size)
+}
+
 test "a damaged page is reported" {
   grow_and_mark(1)
   offset = each(0, page_size - 1)
