@@ -16,6 +16,7 @@ None.
 10. Loading an export into an empty store gives the same movements in the same sequence, with the same constraints.
 11. `prefer` never moves any movement but the two that it names.
 12. `prefer` never adds or removes a constraint.
+13. A journal is never written over pages that it doesn't fit.
 
 ## Other rules
 - Positions run from 1. A removed movement's position stays empty for good, and a new movement goes one past the highest ever given, even if its name was used before.
@@ -38,7 +39,9 @@ None.
 - Questions run side by side, and never write, even after a crash. So one may show a change that was never confirmed, and that a power cut then undoes.
 - Privacy comes from the folder's permissions. The journal gets those of any new file.
 - A `journal` that's left after a crash is part of the store, so copy the whole folder and never delete it. The next command that writes clears it away.
-- To restore a backup, replace the whole folder. If its `pages` is put beside a later journal, commands exit with 3 and leave it alone, unless that journal has every page that differs. Then the later state stands.
+- To restore a backup, replace the whole folder. If its `pages` is put beside a later journal, commands exit with 3 and leave both files alone, unless that journal has every page that differs. Then the later state stands.
+- A journal isn't finished over a damaged page that it lacks either, since that may be a torn page of a backup. Writers exit with 3, and questions may still be answered from the other pages.
+- A journal in format 1 doesn't list the other pages. So beside one, every command first checks the store as `check` does, and exits with 3 if that fails.
 - A store that's put back whole is a restored backup, and not damage under rule 7. That covers an older manifest together with the pages that it lists, and an older journal if a crash has spoiled both the manifest and the first page.
 - A command stays with the folder that it opened, and never touches one that's put in its place. A writer whose `pages` has been replaced or changed by hand before it commits exits with 3, and saves nothing. It isn't safe to replace just that file during the commit itself.
 - STORE may be a symbolic link, but `pages` and `journal` may not.

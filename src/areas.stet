@@ -83,11 +83,10 @@ pub spec fn Areas.has_only_changed(self, changed: [Area], earlier: Areas) -> Boo
 }
 
 pub fn open(folder: Path, access: Access) -> Areas {
-  var pages = pager.open(folder, access)
+  var pages = pager.open(folder, access, has_later_header)
   if pages.page_count() > 0 {
     header = pages.read_page(0, page => decode_header(page)) else fail NotAStore {}
     header.layout.check_page_count(pages.page_count())
-    header.check_is_latest(pages)
     is_format_1 = pages.read_page(0, page => page.starts_with(format_1_signature))
     if not is_format_1 and not pages.had_manifest { fail manifest.lost() }
     return Areas {
@@ -136,18 +135,16 @@ fn Layout.check_page_count(self, found: Size) {
 
 // Every change makes an area or a count of removals or trades grow, and none ever shrinks. So the
 // file's own page 0 shows that a journal is too old, even after a crash has cut off the manifest.
-fn Header.check_is_latest(self, pages: Pager) {
-  page = pages.copy_in_file(0) else return
-  written = decode_header(page) else return
+fn has_later_header(in_file: [u8], in_journal: [u8]) -> Bool {
+  written = decode_header(in_file) else return false
+  saved = decode_header(in_journal) else return false
   for index, area in written.layout.areas {
-    if area.size > @layout.areas[index].size { fail journal.outdated() }
+    if area.size > saved.layout.areas[index].size { return true }
   }
 
-  if written.removed.movements > @removed.movements or written.removed.links > @removed.links {
-    fail journal.outdated()
-  }
-
-  if written.trade_count > @trade_count { fail journal.outdated() }
+  written.removed.movements > saved.removed.movements
+    or written.removed.links > saved.removed.links
+    or written.trade_count > saved.trade_count
 }
 
 pub fn Areas.commit(take self) {
@@ -174,6 +171,8 @@ pub fn Areas.count_trade(edit self) {
 }
 
 pub fn Areas.verify_pages(edit self) { @pages.verify_pages() }
+
+pub fn Areas.has_unchecked_journal(self) -> Bool { @pages.has_unchecked_journal }
 
 pub fn Areas.word_count(self, area: Area) -> Size { @layout.areas[Int(area)].size / word_size }
 

@@ -6,6 +6,7 @@ import cli
 import io
 import system
 import ./areas { NotAStore }
+import ./audit
 import ./batch { BadLine, Line }
 import ./commands { Reply }
 import ./constraints { Constraint, SameMovement }
@@ -120,6 +121,9 @@ fn run(folder: Path, command: Command) -> Reply {
   var store = records.open(folder, access) catch io.Error { reason: :missing, .. } {
     fail NotAStore {}
   }
+
+  // Only the records can show whether such a journal belongs with the pages beside it.
+  if store.has_unchecked_journal() { audit.check(edit store) }
 
   reply = match command {
     :init => Reply {}

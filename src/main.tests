@@ -773,6 +773,7 @@ test "a removal takes a store from format 1 straight to format 3" with scenarios
 test "whatever fails, a change that upgrades format 1 is all there or not at all" with scenarios {
   with_store(() => {
     write_file("db/pages", format_1_pages)
+    if each(false, true) { write_file("db/journal", format_1_journal) }
     check_all_or_nothing("db link e b", reads: ["db scan", "db check"])
   })
 }

@@ -45,7 +45,7 @@ pub fn lost() -> Damaged {
   Damaged { what: "the file of pages doesn't end with a sound manifest" }
 }
 
-// Format 1 had no manifest, so its pages are taken at their word.
+// Lists the checksums that the pages end in, without checking them. Format 1 has no other manifest.
 pub fn from_pages(file: io.File, page_count: Size) -> Manifest {
   var checksums = List<u64>()
   for number in 0..page_count {

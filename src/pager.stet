@@ -20,6 +20,7 @@ pub type Pager {
   cache: List<CachedPage?>,  // for every page, by its number. A Map here slows a search.
   committed: Manifest,       // A page that's read from the file has to match this.
   pub readonly had_manifest: Bool,
+  pub readonly has_unchecked_journal: Bool,  // One in format 1 doesn't say which pages it fits.
 }
   // No page is used unchecked, and none is edited without being marked for the commit.
   claim every number, slot in @cache {
@@ -40,7 +41,9 @@ spec fn Pager.changed_page(self, number: Int) -> Page? {
 // Waits for its turn at the file. If a journal was left behind, its pages start out as this
 // transaction's own changes. So a reader sees them without writing anything, and a writer's commit
 // is also the recovery.
-pub fn open(store: Path, access: Access) -> Pager {
+//
+// `is_later` says whether one copy of page 0 is known to be from a later commit than another.
+pub fn open(store: Path, access: Access, is_later: fn([u8], [u8]) -> Bool = never_later) -> Pager {
   // The next journal replaces a leftover one, so it has to take over every page.
   claim if succeeds {
     every journal.load returned leftover {
@@ -65,7 +68,7 @@ pub fn open(store: Path, access: Access) -> Pager {
   wait_for_turn(folder, file, shared: is_reader)
   when_locked = file.stat()
 
-  unfinished = starting_point(journal.load(folder), file)
+  unfinished = starting_point(journal.load(folder), file, access, is_later)
   var cache = List<CachedPage?>()
   cache.grow_to(unfinished.old_page_count, none)
   for number, page in unfinished.pages {
@@ -93,8 +96,11 @@ pub fn open(store: Path, access: Access) -> Pager {
     cache,
     committed,
     had_manifest,
+    has_unchecked_journal: not had_manifest and not unfinished.pages.is_empty(),
   }
 }
+
+pub fn never_later(_one: [u8], _other: [u8]) -> Bool { false }
 
 // Each page that the journal lists but lacks has been read whole, and is the copy that's listed.
 spec fn was_seen_to_fit(leftover: Journal?) -> Bool {
@@ -130,11 +136,22 @@ pub fn create_if_missing(folder: Path) {
 }
 
 // Returns the journal that was left behind, or else one that changes nothing.
-fn starting_point(take leftover: Journal?, file: io.File) -> Journal {
+fn starting_point(
+  take leftover: Journal?,
+  file: io.File,
+  access: Access,
+  is_later: fn([u8], [u8]) -> Bool,
+) -> Journal {
   in_file = manifest.load(file)
   if take leftover is some(unfinished) {
     // The file's manifest may be torn here, but it's never written before its journal.
     if in_file is some(written) and written.generation > (unfinished.manifest?.generation else 0) {
+      fail journal.outdated()
+    }
+
+    if first_page(file) is some(written)
+        and unfinished.pages.get(0) is some(saved)
+        and is_later(written, saved) {
       fail journal.outdated()
     }
 
@@ -143,7 +160,7 @@ fn starting_point(take leftover: Journal?, file: io.File) -> Journal {
       fail Damaged { what: "the file of pages is cut short" }
     }
 
-    if in_file is some(written) { check_fit(unfinished, written, file) }
+    check_fit(unfinished, file, access)
     return unfinished
   }
 
@@ -156,15 +173,27 @@ fn starting_point(take leftover: Journal?, file: io.File) -> Journal {
   Journal { old_page_count, pages: Map(), manifest: in_file }
 }
 
-// A backup may have been copied in beside a later journal, and finishing that would spoil it. A
-// failing disk can bring back an old manifest too, so where the two differ, the page decides.
-fn check_fit(unfinished: Journal, written: Manifest, file: io.File) {
+// Returns none if it's torn or missing.
+fn first_page(file: io.File) -> List<u8>? {
+  bytes = try file.read_exact(0, page_size)
+  copy try damage.verified(bytes)
+}
+
+// A backup may have been copied in beside a later journal, and finishing that would spoil it. The
+// file's manifest may be missing, or be older or newer than its pages, so only the pages can tell.
+fn check_fit(unfinished: Journal, file: io.File, access: Access) {
+  claim if succeeds and access is not :read { was_seen_to_fit(unfinished) }
+
   next = unfinished.manifest else return
+  in_pages = manifest.from_pages(file, unfinished.old_page_count)
   for number, expected in next.checksums {
-    if unfinished.pages.has(number) or written.checksums.get(number) == expected { continue }
-    _ = load_page(file, next, number) catch Damaged(_) {
+    if unfinished.pages.has(number) { continue }
+    if in_pages.checksums.get(number) != expected {
       fail Damaged { what: "the journal was saved for other pages than these" }
     }
+
+    // A torn page can end in the right checksum. A reader finds that out if it needs the page.
+    if access is not :read { _ = load_page(file, next, number) }
   }
 }
 
@@ -192,12 +221,6 @@ pub fn Pager.change_page(edit self, number: Size, change: fn(edit Page)) {
   edit cached = @cached(number)
   cached.is_changed = true
   change(edit cached.page)
-}
-
-// Returns the page as the file has it, whatever a journal says, or none if it's torn or missing.
-pub fn Pager.copy_in_file(self, number: Size) -> List<u8>? {
-  bytes = try @file.read_exact(number * page_size, page_size)
-  copy try damage.verified(bytes, number)
 }
 
 // Fails if any page is damaged.

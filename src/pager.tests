@@ -180,16 +180,26 @@ test "a damaged manifest is reported" {
   expect marks() fails Damaged { what: "the file of pages doesn't end with a sound manifest" }
 }
 
-test "an older copy of a page is reported beside a journal, and after that's finished" {
+test "an older copy of a page is reported beside a journal, which isn't finished over it" {
   grow_and_mark(1)
   older = copy Fs.files["db/pages"][..page_size]
   grow_and_mark(2)
   leave_journal(7)
   Fs.files["db/pages"][..page_size].copy_from(older)
-  expect marks() fails Damaged { what: "page 0 isn't the copy that the manifest lists" }
+  expect open("db", each(Access.all)) fails Damaged {
+    what: "the journal was saved for other pages than these",
+  }
+}
 
-  open("db", :write).commit()
-  expect marks() fails Damaged { what: "page 0 isn't the copy that the manifest lists" }
+test "a damaged page beside a journal stops a writer, and only the readers that need it" {
+  grow_and_mark(1)
+  leave_journal(7)
+  Fs.files["db/pages"][0] ^= 1
+  expect open("db", :write) fails Damaged { what: "page 0 has a wrong checksum" }
+  expect marks() fails Damaged { what: "page 0 has a wrong checksum" }
+
+  var reader = open("db", :read)
+  expect reader.read_page(1, page => page[0]) == 7
 }
 
 test "an older manifest is reported by a page that has changed since" {

@@ -66,6 +66,8 @@ pub fn Records.commit(take self) { @areas.commit() }
 
 pub fn Records.verify_pages(edit self) { @areas.verify_pages() }
 
+pub fn Records.has_unchecked_journal(self) -> Bool { @areas.has_unchecked_journal() }
+
 pub fn Records.ever_added(self) -> Counts {
   Counts { movements: @last_position(), links: @last_link() }
 }
