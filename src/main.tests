@@ -740,6 +740,28 @@ test "on a full disk, a change fails with 3 and questions are still answered" wi
   })
 }
 
+// Fails the command later each time, until its journal is saved, and returns how that run ended.
+fn fail_after_journal(arguments: Str, input: Str) -> CommandResult {
+  var steps = 0
+  loop {
+    main_host().edit_disk((edit disk) => disk.failing_changes = [steps])
+    result = run_command(arguments, input)
+    expect result.exit_code == 3 and result.stdout == ""
+    if read_file_bytes("db/journal") is not none { return result }
+    steps += 1
+  }
+}
+
+const look_first = "; the change may have been saved, so look before you repeat it\n"
+
+test "a failed load that links and unlinks says to look before repeating it" with scenarios {
+  with_store(() => {
+    expect run_command("db link a b").exit_code == 0
+    expect fail_after_journal("db load", "link b -> a\nunlink a -> b").stderr.ends_with(look_first)
+    expect run_command("db links a") == printed("")
+  })
+}
+
 // The last build without a manifest wrote these. The pages have a to e and a -> e, and the journal
 // is from an interrupted `link d b`.
 const format_1_pages: [u8] = embed "format_1/pages"
