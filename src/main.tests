@@ -752,6 +752,7 @@ fn fail_after_journal(arguments: Str, input: Str) -> CommandResult {
   }
 }
 
+const run_again = "; the change may not have been saved, so run it again\n"
 const look_first = "; the change may have been saved, so look before you repeat it\n"
 
 test "a failed load that links and unlinks says to look before repeating it" with scenarios {
@@ -759,6 +760,65 @@ test "a failed load that links and unlinks says to look before repeating it" wit
     expect run_command("db link a b").exit_code == 0
     expect fail_after_journal("db load", "link b -> a\nunlink a -> b").stderr.ends_with(look_first)
     expect run_command("db links a") == printed("")
+  })
+}
+
+// With so few, the lines of a load often name the same one. The store starts without x.
+type Train = a | b | c | x
+type Change = add(Train) | link(Train, Train) | unlink(Train, Train) | remove(Train)
+type Changes = List<Change> where it.size <= 5
+type Request = single(Change) | prefer(Train, Train) | load(Changes) | strict_load(Changes)
+
+fn Change.words(self, between: Str) -> Text {
+  match self {
+    :add(train) => "add {train.name}"
+    :link(first, second) => "link {first.name}{between}{second.name}"
+    :unlink(first, second) => "unlink {first.name}{between}{second.name}"
+    :remove(train) => "remove {train.name}"
+  }
+}
+
+fn Request.arguments(self) -> Text {
+  match self {
+    :single(change) => "db {change.words(" ")}"
+    :prefer(first, second) => "db prefer {first.name} {second.name}"
+    :load(_) => "db load"
+    :strict_load(_) => "db load --strict"
+  }
+}
+
+fn Request.lines(self) -> [Change] {
+  match self {
+    :load(changes) | :strict_load(changes) => changes
+    :single(_) | :prefer(_, _) => []
+  }
+}
+
+fn Request.input(self) -> Text { @lines().map(change => change.words(" -> ")).join("\n") }
+
+test "a repeat is advised for all but a mixed load, and gives the same store as one run" (
+  requests: [Request; 4],
+) with scenarios {
+  set_time_limit(120s)
+  with_store(() => {
+    expect run_command("db link a b").exit_code == 0
+    for request in requests {
+      before = pages_file()
+      _ = run_command(request.arguments(), request.input())
+      if pages_file() == before { continue }
+      once = (run_command("db scan"), run_command("db export"))
+
+      write_file("db/pages", before)
+      advice = fail_after_journal(request.arguments(), request.input()).stderr
+      next = if advice.ends_with(run_again) { request.arguments() } else { "db init" }
+      expect run_command(next, request.input()).exit_code <= 1
+      expect (run_command("db scan"), run_command("db export")) == once
+
+      additions = request.lines().count(change => change is :add(_) | :link(_, _))
+      expect advice.ends_with(
+        if 0 < additions < request.lines().size { look_first } else { run_again }
+      )
+    }
   })
 }
 
