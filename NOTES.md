@@ -17,6 +17,7 @@ None.
 11. `prefer` never moves any movement but the two that it names.
 12. `prefer` never adds or removes a constraint.
 13. A journal is never written over pages that it doesn't fit.
+14. Repeating a command on the program's advice gives the same store as running it once.
 
 ## Other rules
 - Positions run from 1. A removed movement's position stays empty for good, and a new movement goes one past the highest ever given, even if its name was used before.
@@ -34,7 +35,7 @@ None.
 - A `load` that mixes removals with additions needn't be safe to repeat: its lines apply in order to the store as it is. After a kill, look before you repeat one.
 - A `load --strict` that has a refusal writes nothing at all, so it doesn't clear a leftover journal or upgrade the store either.
 - Refusals have no history. `why` answers from today's constraints.
-- A command that fails or is killed while it commits may still have made its change. Running it again settles that, except for a `load` that mixes removals with additions.
+- A command that fails or is killed while it commits may still have made its change. Running it again settles that, except for a `load` that mixes removals with additions, whose message says to look first. That goes by the kinds of its lines, and not by what they changed.
 - A command that writes waits for those that are running, with no time limit, and new commands wait behind it. Only the next in line keeps its place, and those behind it are served in no set order.
 - Questions run side by side, and never write, even after a crash. So one may show a change that was never confirmed, and that a power cut then undoes.
 - Privacy comes from the folder's permissions. The journal gets those of any new file.

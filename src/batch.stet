@@ -28,6 +28,19 @@ pub fn parse(input: [u8]) -> List<Line> {
   lines
 }
 
+pub fn Entry.is_removal(self) -> Bool {
+  match self {
+    :add(_) | :link(_) => false
+    :unlink(_) | :remove(_) => true
+  }
+}
+
+// In a mix, a second run could accept a link that the first refused, or add a movement afresh.
+pub fn is_safe_to_repeat(lines: [Line]) -> Bool {
+  removals = lines.count(line => line.entry.is_removal())
+  removals == 0 or removals == lines.size
+}
+
 fn parse_entry(text: Str) -> Entry? {
   (word, rest) = text.cut(' ')
   operand = try rest

@@ -124,7 +124,7 @@ pub fn load(edit records: Records, lines: [Line], is_strict: Bool) -> Reply {
     return Reply { text, is_no: true, is_abandoned: true }
   }
 
-  if lines.any(line => line.entry is :unlink(_) | :remove(_)) {
+  if lines.any(line => line.entry.is_removal()) {
     text.add("removed {counts(records.ever_removed(), minus: removed_before)}\n")
   }
 

@@ -71,7 +71,17 @@ data Stretch {
 Options is cli.Cli { store as "STORE", command as "COMMAND" }
 
 // The journal may have been saved before the failure, and then the change stands.
-data CommitFailed { cause: Text }
+data CommitFailed { cause: Text, is_safe_to_repeat: Bool }
+
+CommitFailed is Shown {
+  fn text(self) -> Text {
+    if @is_safe_to_repeat {
+      "{@cause}; the change may not have been saved, so run it again"
+    } else {
+      "{@cause}; the change may have been saved, so look before you repeat it"
+    }
+  }
+}
 
 const exit_no: u8 = 1
 const exit_bad_request: u8 = 2
@@ -143,7 +153,9 @@ fn run(folder: Path, command: Command) -> Reply {
   }
 
   if access is not :read and not reply.is_abandoned {
-    store.commit() catch cause { fail CommitFailed { cause: "{cause}" } }
+    store.commit() catch cause {
+      fail CommitFailed { cause: "{cause}", is_safe_to_repeat: batch.is_safe_to_repeat(lines) }
+    }
   }
 
   reply
@@ -162,10 +174,7 @@ fn main() -> u8 {
       UnknownMovement(e) => report(exit_bad_request, "{e}")
       SameMovement(e) => report(exit_bad_request, "{e}")
       BadLine(e) => report(exit_bad_request, "{e}; nothing was saved")
-      CommitFailed(e) => report(
-        exit_storage_failed,
-        "{e.cause}; the change may not have been saved, so run it again",
-      )
+      CommitFailed(e) => report(exit_storage_failed, "{e}")
       Damaged(e) => report(exit_storage_failed, "{e}")
       io.Error(e) => report(exit_storage_failed, "{e}")
     }
