@@ -696,6 +696,28 @@ fn restore(keeps_old: Bool) {
   if not keeps_old { scenarios.remove_file("old/pages") }
 }
 
+// Runs a command that has to wait for a slow question, and calls `meanwhile` as it does.
+fn run_after_wait(arguments: Str, input: Str, meanwhile: fn()) -> CommandResult {
+  var question: pager.Pager? = main_host().run_function(() => pager.open("db", :read))
+  waiting = start_command(arguments, piped_input: input.bytes)
+  expect waiting.wait_for_exit(1s) is none
+  meanwhile()
+  main_host().run_function(() => { _ = question.take() })
+  exit_code = waiting.wait_for_exit(1m) else panic("nothing else holds the store")
+  CommandResult { exit_code, stdout: waiting.stdout(), stderr: waiting.stderr() }
+}
+
+test "a writer that waits through a restore doesn't answer from the old pages" with scenarios {
+  with_store(() => {
+    backup = pages_file()
+    write_file("backup/pages", backup)
+    for command in ["link a b", "remove c"] { expect run_command("db {command}").exit_code == 0 }
+    command = each("db link a b", "db link b a", "db remove c")
+    result = run_after_wait(command, "", () => restore(keeps_old: true))
+    expect result.stdout == "" and result.exit_code == 3 and pages_file() == backup
+  })
+}
+
 // A command here makes fewer file operations than this.
 const max_steps = 60
 
