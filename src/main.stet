@@ -115,6 +115,11 @@ fn run(folder: Path, command: Command) -> Reply {
     command is :init | :add(_) | :link(_, _) | :prefer(_, _) | :unlink(_, _) | :remove(_) | :load(_)
   }
 
+  // The harm that must never happen: a writer answers from pages that are no longer the store's.
+  claim if succeeds and access_for(command) is not :read {
+    after records.open(_, _) returned _ { pager.Pager.fail_if_replaced returned _ }
+  }
+
   // A movement or a constraint that was only half stored, moved or removed is never committed.
   claim before pager.Pager.commit(_) {
     not records.Records.add_movement failed _

@@ -684,15 +684,16 @@ test "when two planners prefer a train as a third links it, the constraint holds
   })
 }
 
+fn rename(from: Path, to: Path) {
+  main_host().edit_disk((edit disk) => {
+    with Fs = edit disk { expect Fs.rename(:path(from), :path(to)) is :done }
+  })
+}
+
 // Puts the folder `backup` in the store's place, without taking its lock.
 fn restore(keeps_old: Bool) {
-  main_host().edit_disk((edit disk) => {
-    with Fs = edit disk {
-      expect Fs.rename(:path("db"), :path("old")) is :done
-      expect Fs.rename(:path("backup"), :path("db")) is :done
-    }
-  })
-
+  rename("db", "old")
+  rename("backup", "db")
   if not keeps_old { scenarios.remove_file("old/pages") }
 }
 
@@ -789,7 +790,7 @@ test "a failed load that links and unlinks says to look before repeating it" wit
 type Train = a | b | c | x
 type Change = add(Train) | link(Train, Train) | unlink(Train, Train) | remove(Train)
 type Changes = List<Change> where it.size <= 5
-type Request = single(Change) | prefer(Train, Train) | load(Changes) | strict_load(Changes)
+type Request = init | single(Change) | prefer(Train, Train) | load(Changes) | strict_load(Changes)
 
 fn Change.words(self, between: Str) -> Text {
   match self {
@@ -802,6 +803,7 @@ fn Change.words(self, between: Str) -> Text {
 
 fn Request.arguments(self) -> Text {
   match self {
+    :init => "db init"
     :single(change) => "db {change.words(" ")}"
     :prefer(first, second) => "db prefer {first.name} {second.name}"
     :load(_) => "db load"
@@ -812,7 +814,7 @@ fn Request.arguments(self) -> Text {
 fn Request.lines(self) -> [Change] {
   match self {
     :load(changes) | :strict_load(changes) => changes
-    :single(_) | :prefer(_, _) => []
+    :init | :single(_) | :prefer(_, _) => []
   }
 }
 
@@ -840,6 +842,64 @@ test "a repeat is advised for all but a mixed load, and gives the same store as 
       expect advice.ends_with(
         if 0 < additions < request.lines().size { look_first } else { run_again }
       )
+    }
+  })
+}
+
+type Replacement = pages | folder | deleted_folder | folder_with_same_pages
+
+fn replace_store(how: Replacement) {
+  match how {
+    :pages => rename("backup/pages", "db/pages")
+    :folder => restore(keeps_old: true)
+    :deleted_folder => restore(keeps_old: false)
+    :folder_with_same_pages => {
+      restore(keeps_old: true)
+      rename("old/pages", "db/pages")
+    }
+  }
+}
+
+test "any writer whose store is replaced as it waits exits with 3, and answers and saves nothing" (
+  request: Request,
+) with scenarios {
+  set_time_limit(120s)
+  with_store(() => {
+    write_file("backup/pages", pages_file())
+    expect run_command("db link a b").exit_code == 0
+    how = each(Replacement.all)
+    var restored = store_files()
+    result = run_after_wait(request.arguments(), request.input(), () => {
+      replace_store(how)
+      restored = store_files()
+    })
+
+    expect result.stdout == "" and result.exit_code == 3
+    expect store_files() == restored and read_file_bytes("old/journal") is none
+  })
+}
+
+test "a change isn't confirmed if its store is replaced at any step before it's finished"
+    with scenarios {
+  set_time_limit(120s)
+  with_store(() => {
+    backup = pages_file()
+    write_file("backup/pages", backup)
+    (result, was_finished) = sim.pause_at_file_operation(
+      each(1..=max_steps),
+      1m,
+      () => run_command("db link a b"),
+      _ => {
+        (pages, leftover) = store_files()
+        restore(keeps_old: true)
+        pages != backup and leftover is none
+      },
+    )
+
+    if was_finished == false {
+      is_stored = run_command("db forces a b").exit_code == 0
+      expect (result.exit_code, result.stdout)
+        == if is_stored { (0, "added: a -> b\n") } else { (3, "") }
     }
   })
 }
