@@ -18,6 +18,7 @@ None.
 12. `prefer` never adds or removes a constraint.
 13. A journal is never written over pages that it doesn't fit.
 14. Repeating a command on the program's advice gives the same store as running it once.
+15. No reply tells a planner that a change is in the store when it isn't.
 
 ## Other rules
 - Positions run from 1. A removed movement's position stays empty for good, and a new movement goes one past the highest ever given, even if its name was used before.
@@ -44,7 +45,8 @@ None.
 - A journal isn't finished over a damaged page that it lacks either, since that may be a torn page of a backup. Writers exit with 3, and questions may still be answered from the other pages.
 - A journal in format 1 doesn't list the other pages. So beside one, every command first checks the store as `check` does, and exits with 3 if that fails.
 - A store that's put back whole is a restored backup, and not damage under rule 7. That covers an older manifest together with the pages that it lists, and an older journal if a crash has spoiled both the manifest and the first page.
-- A command stays with the folder that it opened, and never touches one that's put in its place. A writer whose `pages` has been replaced or changed by hand before it commits exits with 3, and saves nothing. It isn't safe to replace just that file during the commit itself.
+- A command stays with the folder that it opened, and never touches one that's put in its place. If that folder or its `pages` is replaced while a writer waits or works, the writer exits with 3, prints no answer and saves nothing in the new store, even if it had nothing to change or was refused. It isn't safe to replace just `pages` during the commit itself. A question answers from the files that it opened.
+- Copying over `pages` in place stops a writer in the same way, once it has its turn. To one that's still waiting it looks like another planner's change, so that one goes on, from the restored contents.
 - STORE may be a symbolic link, but `pages` and `journal` may not.
 - A store in format 1, which has no manifest, is read as it is, and the first command that writes upgrades it, even `init`. The build that made it can't open it after that. A page that went stale before the upgrade is only found by `check`, and only if the records disagree.
 - The first removal that's saved puts a store in format 3 for good, and earlier builds then say that it isn't a store. Until then it stays in format 2.

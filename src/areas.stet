@@ -159,6 +159,8 @@ pub fn Areas.commit(take self) {
   @pages.commit()
 }
 
+pub fn Areas.abandon(take self) { @pages.abandon() }
+
 pub fn Areas.count_removed(edit self, more: Counts) {
   @has_new_header = true
   @removed.movements += more.movements

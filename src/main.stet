@@ -157,10 +157,11 @@ fn run(folder: Path, command: Command) -> Reply {
     :check => commands.check(edit store)
   }
 
-  if access is not :read and not reply.is_abandoned {
-    store.commit() catch cause {
-      fail CommitFailed { cause: "{cause}", is_safe_to_repeat: batch.is_safe_to_repeat(lines) }
-    }
+  if reply.is_abandoned {
+    store.abandon()
+  } else if access is not :read {
+    is_safe_to_repeat = batch.is_safe_to_repeat(lines)
+    store.commit() catch cause { fail CommitFailed { cause: "{cause}", is_safe_to_repeat } }
   }
 
   reply
@@ -181,6 +182,7 @@ fn main() -> u8 {
       BadLine(e) => report(exit_bad_request, "{e}; nothing was saved")
       CommitFailed(e) => report(exit_storage_failed, "{e}")
       Damaged(e) => report(exit_storage_failed, "{e}")
+      io.Error(e) if e.reason is :changed => report(exit_storage_failed, "{e}; nothing was saved")
       io.Error(e) => report(exit_storage_failed, "{e}")
     }
   }

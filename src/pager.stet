@@ -14,7 +14,7 @@ data CachedPage { page: Box<Page>, is_changed: Bool }
 pub type Pager {
   folder: io.Folder,  // This is held open, since its name may come to mean another store.
   file: io.File,
-  path: Path,  // of the file
+  store: Path,  // the name that the folder was opened by
   when_locked: io.Stat,
   old_page_count: Size,      // The file is known to hold this many pages durably.
   cache: List<CachedPage?>,  // for every page, by its number. A Map here slows a search.
@@ -66,6 +66,7 @@ pub fn open(store: Path, access: Access, is_later: fn([u8], [u8]) -> Bool = neve
   folder = if is_reader { io.Folder.open_to_read(store) } else { io.Folder.open_to_edit(store) }
   file = if is_reader { folder.open("pages") } else { folder.open_to_write("pages", create: false) }
   wait_for_turn(folder, file, shared: is_reader)
+  if not is_reader { fail_if_moved(store, folder, file) }
   when_locked = file.stat()
 
   unfinished = starting_point(journal.load(folder), file, access, is_later)
@@ -90,7 +91,7 @@ pub fn open(store: Path, access: Access, is_later: fn([u8], [u8]) -> Bool = neve
   Pager {
     folder,
     file,
-    path: "{store}/pages",
+    store,
     when_locked,
     old_page_count: unfinished.old_page_count,
     cache,
@@ -306,7 +307,7 @@ pub fn Pager.commit(take self) {
   }
 
   pages = @changed_pages()
-  if pages.is_empty() { return }
+  if pages.is_empty() { return @abandon() }
   next = @next_manifest()
   change = Journal { old_page_count: @old_page_count, pages, manifest: next }
   @fail_if_replaced()
@@ -326,11 +327,27 @@ pub fn Pager.commit(take self) {
   @file.write_at(@cache.size * page_size, manifest.encode(next))
   @file.sync()
   journal.remove(@folder)
+  fail_if_moved(@store, @folder, @file)
 }
+
+// Ends a writer's turn with nothing saved. Its answer still has to be true of the store.
+pub fn Pager.abandon(take self) { @fail_if_replaced() }
 
 // A restore from a backup takes no lock, and a change to the old pages doesn't fit the new ones.
 fn Pager.fail_if_replaced(self) {
-  if io.stat(@path) != @when_locked { fail @file.error(:changed) }
+  fail_if_moved(@store, @folder, @file)
+  if @file.stat() != @when_locked { fail @file.error(:changed) }
+}
+
+// Fails unless the store's name still leads to this folder and this file.
+fn fail_if_moved(store: Path, folder: io.Folder, file: io.File) {
+  if not (leads_to(store, folder.stat()) and leads_to("{store}/pages", file.stat())) {
+    fail file.error(:changed)
+  }
+}
+
+fn leads_to(path: Path, opened: io.Stat?) -> Bool {
+  io.stat(path) is some(found) and opened is some(held) and found.is_same_file(held)
 }
 
 // The bytes go to this page's place, and read back as its contents.

@@ -64,6 +64,8 @@ pub fn open(folder: Path, access: Access) -> Records {
 
 pub fn Records.commit(take self) { @areas.commit() }
 
+pub fn Records.abandon(take self) { @areas.abandon() }
+
 pub fn Records.verify_pages(edit self) { @areas.verify_pages() }
 
 pub fn Records.has_unchecked_journal(self) -> Bool { @areas.has_unchecked_journal() }
