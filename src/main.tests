@@ -904,6 +904,25 @@ test "a change isn't confirmed if its store is replaced at any step before it's 
   })
 }
 
+fn run_with_full_output(arguments: Str, input: Str = "") -> CommandResult {
+  Stdout.flush.answer_next(:failed(:full))
+  CommandResult { ..run_command(arguments, input), stdout: "" }
+}
+
+fn lost_output(message: Str) -> CommandResult {
+  failed(3, "{message}: \"standard output\": the disk is full")
+}
+
+const was_refused = "the command was refused and nothing was saved, but its output is incomplete"
+
+test "a refused command whose output is lost doesn't say that it was done" with scenarios {
+  with_store(() => {
+    expect run_command("db link a b").exit_code == 0
+    command = each("db load --strict", "db link b a", "db prefer b a")
+    expect run_with_full_output(command, "add f\nlink b -> a") == lost_output(was_refused)
+  })
+}
+
 // The last build without a manifest wrote these. The pages have a to e and a -> e, and the journal
 // is from an interrupted `link d b`.
 const format_1_pages: [u8] = embed "format_1/pages"
