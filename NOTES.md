@@ -37,6 +37,7 @@ None.
 - A `load --strict` that has a refusal writes nothing at all, so it doesn't clear a leftover journal or upgrade the store either.
 - Refusals have no history. `why` answers from today's constraints.
 - A command that fails or is killed while it commits may still have made its change. Running it again settles that, except for a `load` that mixes removals with additions, whose message says to look first. That goes by the kinds of its lines, and not by what they changed.
+- If a reply can't be written, the command exits with 3, and says whether it was done, was refused with nothing saved, or was a plain `load` that saved all but its refused links. A question counts as done, whatever its answer.
 - A command that writes waits for those that are running, with no time limit, and new commands wait behind it. Only the next in line keeps its place, and those behind it are served in no set order.
 - Questions run side by side, and never write, even after a crash. So one may show a change that was never confirmed, and that a power cut then undoes.
 - Privacy comes from the folder's permissions. The journal gets those of any new file.

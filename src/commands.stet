@@ -8,11 +8,14 @@ import ./names { Name }
 import ./records { Records, UnknownMovement }
 import ./renumber { Moves }
 
-pub data Reply {
-  text: Text = "",
-  is_no: Bool = false,         // A change was refused, or a question's answer is no.
-  is_abandoned: Bool = false,  // The command's changes mustn't be committed.
-}
+pub data Reply { text: Text = "", verdict: Verdict = :done }
+
+pub type Verdict =
+  | done  // which for a question means yes
+  | no
+  | refused  // before anything was changed
+  | partly_refused
+  | abandoned  // There was a refusal, so the command's other changes mustn't be committed.
 
 pub fn add(edit records: Records, added: [Name]) -> Reply {
   var text = ""
@@ -41,7 +44,7 @@ pub fn scan(edit records: Records, from: Int, to: Int?) -> Reply {
 pub fn link(edit records: Records, constraint: Constraint) -> Reply {
   match constraints.add(edit records, constraint) {
     :already_there => Reply { text: "already there: {constraint}\n" }
-    :refused(chain) => Reply { text: refusal(constraint, chain), is_no: true }
+    :refused(chain) => Reply { text: refusal(constraint, chain), verdict: :refused }
     :added(moves) => Reply { text: "added: {constraint}\n{move_lines(edit records, moves)}" }
   }
 }
@@ -51,7 +54,7 @@ pub fn prefer(edit records: Records, wanted: Constraint) -> Reply {
     :already_ahead => Reply { text: "already ahead: {wanted.first}\n" }
     :refused(broken) => Reply {
       text: "refused: trading {wanted.first} and {wanted.second} would break {broken}\n",
-      is_no: true,
+      verdict: :refused,
     }
     :traded(moves) => Reply { text: move_lines(edit records, moves) }
   }
@@ -89,10 +92,12 @@ pub fn remove(edit records: Records, removed: [Name]) -> Reply {
 // exist. If it's strict, a refusal abandons every line's change.
 pub fn load(edit records: Records, lines: [Line], is_strict: Bool) -> Reply {
   claim if succeeds {
-    result.is_no == any constraints.add returned outcome { outcome is :refused(_) }
+    (result.verdict is not :done) == any constraints.add returned outcome { outcome is :refused(_) }
   }
 
-  claim if succeeds { result.is_abandoned == (is_strict and result.is_no) }
+  claim if succeeds and result.verdict is not :done {
+    if is_strict { result.verdict is :abandoned } else { result.verdict is :partly_refused }
+  }
 
   (added_before, removed_before) = (records.ever_added(), records.ever_removed())
   var text = "", refused = 0
@@ -121,7 +126,7 @@ pub fn load(edit records: Records, lines: [Line], is_strict: Bool) -> Reply {
 
   if is_strict and refused > 0 {
     text.add("nothing was saved; refused {refused.with_commas()}\n")
-    return Reply { text, is_no: true, is_abandoned: true }
+    return Reply { text, verdict: :abandoned }
   }
 
   if lines.any(line => line.entry.is_removal()) {
@@ -130,19 +135,19 @@ pub fn load(edit records: Records, lines: [Line], is_strict: Bool) -> Reply {
 
   added = counts(records.ever_added(), minus: added_before)
   text.add("added {added}; refused {refused.with_commas()}\n")
-  Reply { text, is_no: refused > 0 }
+  Reply { text, verdict: if refused > 0 { :partly_refused } else { :done } }
 }
 
 pub fn forces(edit records: Records, constraint: Constraint) -> Reply {
   match constraints.forcing_chain(edit records, constraint) {
     some(chain) => Reply { text: "yes: {chain}\n" }
-    none => Reply { text: "no\n", is_no: true }
+    none => Reply { text: "no\n", verdict: :no }
   }
 }
 
 pub fn why(edit records: Records, constraint: Constraint) -> Reply {
   match constraints.closed_loop(edit records, constraint) {
-    some(chain) => Reply { text: refusal(constraint, chain), is_no: true }
+    some(chain) => Reply { text: refusal(constraint, chain), verdict: :no }
     none => Reply { text: "allowed: {constraint} closes no loop\n" }
   }
 }

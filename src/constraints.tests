@@ -195,7 +195,7 @@ test "the store and its export agree with a plain list, as things come and go" (
 
   var store = records.open("db", :read), rebuilt = records.open("rebuilt", :create)
   lines = batch.parse(commands.export(edit store).text)
-  expect not commands.load(edit rebuilt, lines, is_strict: true).is_no
+  expect commands.load(edit rebuilt, lines, is_strict: true).verdict is :done
   expect scan(edit rebuilt) == scan(edit store).filter(name => name != gap)
   expect_same_links(edit rebuilt, accepted)
 }

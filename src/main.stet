@@ -8,7 +8,7 @@ import system
 import ./areas { NotAStore }
 import ./audit
 import ./batch { BadLine, Line }
-import ./commands { Reply }
+import ./commands { Reply, Verdict }
 import ./constraints { Constraint, SameMovement }
 import ./damage { Damaged }
 import ./names { Name }
@@ -104,7 +104,7 @@ fn run(folder: Path, command: Command) -> Reply {
         | :unlink(_, _)
         | :remove(_)
         | :load(_) {
-    if command is :load(loading) and loading.strict and result.is_no {
+    if command is :load(loading) and loading.strict and result.verdict is not :done {
       pager.Pager.commit never called
     } else {
       pager.Pager.commit returned _
@@ -157,7 +157,7 @@ fn run(folder: Path, command: Command) -> Reply {
     :check => commands.check(edit store)
   }
 
-  if reply.is_abandoned {
+  if reply.verdict is :abandoned {
     store.abandon()
   } else if access is not :read {
     is_safe_to_repeat = batch.is_safe_to_repeat(lines)
@@ -165,6 +165,17 @@ fn run(folder: Path, command: Command) -> Reply {
   }
 
   reply
+}
+
+// When the reply is lost, this is all that the planner has to go on.
+fn without_output(verdict: Verdict) -> Str {
+  match verdict {
+    :done | :no => "the command was done, but its output is incomplete"
+    :refused | :abandoned =>
+      "the command was refused and nothing was saved, but its output is incomplete"
+    :partly_refused =>
+      "some links were refused and the rest was saved, but the output is incomplete"
+  }
 }
 
 // Prints the message on standard error, with any control characters escaped, and returns the code.
@@ -188,8 +199,8 @@ fn main() -> u8 {
   }
 
   io.with_stdout(add => add(reply.text)) catch e {
-    return report(exit_storage_failed, "the command was done, but its output is incomplete: {e}")
+    return report(exit_storage_failed, "{without_output(reply.verdict)}: {e}")
   }
 
-  if reply.is_no { exit_no } else { 0 }
+  if reply.verdict is :done { 0 } else { exit_no }
 }

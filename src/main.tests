@@ -925,6 +925,7 @@ test "a refused command whose output is lost doesn't say that it was done" with 
     expect run_command("db link a b").exit_code == 0
     command = each("db load --strict", "db link b a", "db prefer b a")
     expect run_with_full_output(command, "add f\nlink b -> a") == lost_output(was_refused)
+    expect run_with_full_output("db load", "add f\nlink b -> a") == lost_output(was_partly_saved)
   })
 }
 
