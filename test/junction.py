@@ -26,13 +26,62 @@ def load_and_scan(store, movements, links):
     return [row.split(" ")[1] for row in order(store, "scan").splitlines()]
 
 
+def check_both_ways(store, movements, links, expected):
+    """In the mirror image, the junction's long list is its arrivals, and it moves to the start."""
+    assert load_and_scan(store, movements, links) == expected
+    mirrored = [(second, first) for first, second in links]
+    assert load_and_scan(f"{store}_mirrored", movements[::-1], mirrored) == expected[::-1]
+
+
 def names(prefix):
     return [f"{prefix}{at}" for at in range(1, COUNT + 1)]
 
 
-ins, outs = names("in"), names("out")
+def by_turns(*groups):
+    return [item for items in zip(*groups) for item in items]
+
+
+ins, outs, others = names("in"), names("out"), names("other")
 departures = [("junction", name) for name in outs]
 arrivals = [(name, "junction") for name in ins]
 
-found = load_and_scan("plain", ["junction", *ins, *outs], departures + arrivals)
-assert found == [*ins, "junction", *outs]
+check_both_ways(
+    "plain", ["junction", *ins, *outs], departures + arrivals, [*ins, "junction", *outs]
+)
+
+# An unrelated movement lies in each stretch, and keeps its position.
+check_both_ways(
+    "spaced",
+    ["junction", *by_turns(others, ins), *outs],
+    departures + arrivals,
+    [*by_turns(ins, others), "junction", *outs],
+)
+
+# Each arrival draws its previous stop along.
+check_both_ways(
+    "trains",
+    ["junction", *by_turns(others, ins), *outs],
+    departures + list(zip(others, ins)) + arrivals,
+    [*by_turns(others, ins), "junction", *outs],
+)
+
+# No backward link names the junction, but every search comes to it.
+check_both_ways(
+    "approach",
+    ["signal", "junction", *ins, *outs],
+    [("signal", "junction"), *departures, *((name, "signal") for name in ins)],
+    [*ins, "signal", "junction", *outs],
+)
+
+# The oldest link in the junction's list is in every stretch.
+check_both_ways(
+    "escort",
+    ["junction", "shunt", *ins, *outs],
+    [("junction", "shunt"), *departures, *arrivals],
+    [*ins, "junction", "shunt", *outs],
+)
+
+# The junction's list grows between one search and the next.
+check_both_ways(
+    "growing", ["junction", *ins, *outs], by_turns(departures, arrivals), [*ins, "junction", *outs]
+)
