@@ -281,7 +281,7 @@ fn decide(edit records: Records, link: Link) -> Decision {
   }
 
   proof model.links_point_forward(stored)
-  decision = ordering.decide(link, (position, direction) => records.neighbors(position, direction))
+  decision = ordering.decide(link, (at, direction, goal) => records.neighbors(at, direction, goal))
   prove if records.reads_agree() and stored.is_sound() { answers_agree_with(stored.links()) }
   proof if decision is :accept(moves) { model.accepted_moves_make_room(stored, link, moves) }
   decision
@@ -298,7 +298,11 @@ fn find_chain(edit records: Records, link: Link) -> List<Position>? {
 
   proof model.links_point_forward(stored)
   Link { first, second } = link
-  found = ordering.forcing_chain(first, second, (at, direction) => records.neighbors(at, direction))
+  found = ordering.forcing_chain(
+    first,
+    second,
+    (at, direction, goal) => records.neighbors(at, direction, goal),
+  )
   prove if records.reads_agree() and stored.is_sound() { answers_agree_with(stored.links()) }
   found
 }

@@ -9,6 +9,14 @@ pub data Link { first: Position, second: Position }
 // Forward follows a link from its first movement to its second.
 pub type Direction = forward | backward
 
+pub fn Direction.opposite(self) -> Direction {
+  if self is :forward { :backward } else { :forward }
+}
+
+pub spec fn is_past(position: Position, goal: Position, direction: Direction) -> Bool {
+  if direction is :forward { position > goal } else { position < goal }
+}
+
 pub spec fn all_point_forward(links: [Link]) -> Bool {
   every link in links { link.first < link.second }
 }

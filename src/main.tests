@@ -354,6 +354,51 @@ test "a planner corrects a timetable, and exports what's left" with scenarios {
   })
 }
 
+test "a planner links a junction's departures and then its arrivals" with scenarios {
+  with_store(() => {
+    expect run_command("plan init") == CommandResult {}
+    timetable = """
+      add junction
+      add in1
+      add in2
+      add in3
+      add out1
+      add out2
+      add out3
+      link junction -> out1
+      link junction -> out2
+      link junction -> out3
+      link in1 -> junction
+      link in2 -> junction
+      link in3 -> junction
+      add late
+      link late -> junction
+      """
+    expect run_command("plan load", input: timetable)
+      == printed("added 8 movements, 7 constraints; refused 0\n")
+    expect run_command("plan scan")
+      == printed("1 in1\n2 in2\n3 in3\n4 late\n5 junction\n6 out1\n7 out2\n8 out3\n")
+
+    reply = """
+      refused: out1 -> junction would close the loop out1 -> junction -> out1
+      removed 0 movements, 1 constraint
+      added 0 movements, 0 constraints; refused 1
+      """
+    expect run_command("plan load", input: "link out1 -> junction\nunlink junction -> out1\n")
+      == printed("{reply}\n", 1)
+    expect run_command("plan link in1 junction") == printed("already there: in1 -> junction\n")
+
+    refusal = "refused: out2 -> in1 would close the loop out2 -> in1 -> junction -> out2\n"
+    expect run_command("plan load --strict", input: "add relief\nlink out2 -> in1\n")
+      == printed("{refusal}nothing was saved; refused 1\n", 1)
+    expect run_command("plan remove relief") == printed("not there: relief\n")
+
+    arrivals = "in1 -> junction\nin2 -> junction\nin3 -> junction\nlate -> junction\n"
+    expect run_command("plan links junction")
+      == printed("{arrivals}junction -> out2\njunction -> out3\n")
+  })
+}
+
 test "load saves nothing if a line has a mistake" with scenarios {
   with_store(() => {
     expect run_command("db load", input: "add f\nlink b -> a\nlink a -> x")

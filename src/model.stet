@@ -74,6 +74,15 @@ pub spec fn Model.target(self, link: Int, direction: Direction) -> Size {
   if direction is :forward { @second(link) } else { @first(link) }
 }
 
+// A stored link leads from this movement to the one at this position.
+pub spec fn Model.has_neighbor(self, id: Int, direction: Direction, position: Position) -> Bool {
+  any link in 1..=@link_count() {
+    @is_stored(link)
+      and @source(link, direction) == id
+      and @position(@target(link, direction)) == position
+  }
+}
+
 pub spec fn Model.newest_link(self, id: Int, direction: Direction) -> Size {
   @words.at(:movements, if direction is :forward { 3 * id + 1 } else { 3 * id + 2 })
 }

@@ -46,9 +46,9 @@ pub spec fn is_linked(links: [Link], position: Position) -> Bool {
 
 pub fn decide<E>(
   link: Link,
-  neighbors: fn(Position, Direction) -> List<Position> fails E,
+  neighbors: fn(Position, Direction, Position) -> List<Position> fails E,
 ) -> Decision {
-  claim before search.ask(position, _, _) { link.second <= position <= link.first }
+  claim before search.ask(position, _, _, _) { link.second <= position <= link.first }
   claim if succeeds and result is :accept(moves) { stays_in_stretch(moves, link) }
   claim if succeeds and result is :accept(moves) {
     every links: List<Link> {
@@ -124,7 +124,7 @@ pub spec fn has_no_chain(links: [Link], from: Position, to: Position) -> Bool {
 pub fn forcing_chain<E>(
   first: Position,
   second: Position,
-  neighbors: fn(Position, Direction) -> List<Position> fails E,
+  neighbors: fn(Position, Direction, Position) -> List<Position> fails E,
 ) -> List<Position>? {
   claim if succeeds and result is some(chain) {
     every links: List<Link> {

@@ -32,7 +32,7 @@ fn expect_chain(links: [Link], chain: [Position], from: Position, to: Position) 
 }
 
 fn check_decision(links: [Link], added: Link) {
-  match decide(added, (position, direction) => neighbors_in(links, position, direction)) {
+  match decide(added, (position, direction, _) => neighbors_in(links, position, direction)) {
     :refuse(chain) => expect_chain(links, chain, added.second, added.first)
     :accept(moves) => {
       expect moves.keys().sorted() == moves.values().sorted()
@@ -45,8 +45,11 @@ fn check_decision(links: [Link], added: Link) {
 }
 
 fn check_forcing(links: [Link], first: Position, second: Position) {
-  found =
-    forcing_chain(first, second, (position, direction) => neighbors_in(links, position, direction))
+  found = forcing_chain(
+    first,
+    second,
+    (position, direction, _) => neighbors_in(links, position, direction),
+  )
   expect (found is not none) == (first != second and leads_to(links, first, second))
   if found is some(chain) { expect_chain(links, chain, first, second) }
 }

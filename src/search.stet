@@ -2,7 +2,7 @@
 //
 // A search never holds all of the links. So its claims are about every list of links that agrees
 // with what it was told when it asked for a movement's neighbors.
-import ./graph { Direction, Link, Position, is_chain, is_step }
+import ./graph { Direction, Link, Position, is_chain, is_past, is_step }
 
 pub type Search {
   pub readonly start: Position,
@@ -21,10 +21,10 @@ pub spec fn has_no_repeats(positions: [Position]) -> Bool {
   }
 }
 
-// Every answer so far listed exactly the neighbors that these links give.
+// Every answer so far listed the neighbors that these links give, at least as far as the goal.
 pub spec fn answers_agree_with(links: [Link]) -> Bool {
-  every ask(position, direction, _) returned found {
-    lists_neighbors(links, position, direction, found)
+  every ask(position, direction, goal, _) returned found {
+    lists_neighbors(links, position, direction, goal, found)
   }
 }
 
@@ -32,11 +32,17 @@ pub spec fn lists_neighbors(
   links: [Link],
   position: Position,
   direction: Direction,
+  goal: Position?,
   found: [Position],
 ) -> Bool {
   opaque
   every other: Position {
-    found.has(other) == is_step(links, position, other, direction)
+    if found.has(other) {
+      is_step(links, position, other, direction)
+    } else {
+      not is_step(links, position, other, direction)
+        or (goal is some(end) and is_past(other, end, direction))
+    }
   }
 }
 
@@ -72,13 +78,15 @@ pub fn is_between(position: Position, one_end: Position, other_end: Position) ->
   min(one_end, other_end) <= position <= max(one_end, other_end)
 }
 
-// Every call of `neighbors` has to go through here, so that claims can name it.
+// Every call of `neighbors` has to go through here, so that claims can name it. It may leave out
+// those that are past the goal.
 pub fn ask<E>(
   position: Position,
   direction: Direction,
-  neighbors: fn(Position, Direction) -> List<Position> fails E,
+  goal: Position,
+  neighbors: fn(Position, Direction, Position) -> List<Position> fails E,
 ) -> List<Position> {
-  neighbors(position, direction)
+  neighbors(position, direction, goal)
 }
 
 // Goes on until it reaches the goal, or has reached all that it can without leaving the stretch.
@@ -86,8 +94,9 @@ pub fn explore<E>(
   start: Position,
   goal: Position,
   direction: Direction,
-  neighbors: fn(Position, Direction) -> List<Position> fails E,
+  neighbors: fn(Position, Direction, Position) -> List<Position> fails E,
 ) -> Search {
+  proved require not is_past(start, goal, direction)
   claim if succeeds { result.start == start and result.goal == goal }
   claim if succeeds {
     every links: List<Link> {
@@ -120,7 +129,7 @@ pub fn explore<E>(
       }
     }
 
-    found = ask(reached[next], direction, neighbors)
+    found = ask(reached[next], direction, goal, neighbors)
     spec before = reached
     spec old_parents = parents
     for index, neighbor in found {

@@ -5,7 +5,7 @@ fn successors(position: Position) -> List<Position> {
 }
 
 fn chain_between(start: Position, goal: Position) -> List<Position>? {
-  explore(start, goal, :forward, (position, _) => successors(position)).chain()
+  explore(start, goal, :forward, (position, _, _) => successors(position)).chain()
 }
 
 test chain_between {
@@ -17,7 +17,7 @@ test chain_between {
 
 test "each position in the stretch is looked at once, and none outside it" {
   var asked = List<Position>()
-  search = explore(2, 8, :forward, (position, _) => {
+  search = explore(2, 8, :forward, (position, _, _) => {
     asked.push(position)
     successors(position)
   })

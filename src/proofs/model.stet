@@ -14,7 +14,24 @@ pub proof fn every_position_is_taken(model: Model) {
   }
 }
 
-pub proof fn steps_are_links(model: Model, from: Position, direction: Direction) {
+pub proof fn steps_lead_to_neighbors(model: Model, from: Position, direction: Direction) {
+  claim if model.is_sound() and 1 <= from <= model.movement_count() and not model.is_gap(from) {
+    every to: Position {
+      graph.is_step(model.links(), from, to, direction)
+        == model.has_neighbor(model.movement_at(from), direction, to)
+    }
+  } by {
+    every_position_is_taken(model)
+    prove every link in 1..=model.link_count() {
+      source = model.source(link, direction)
+      (model.position(source) == from) == (source == model.movement_at(from))
+    }
+
+    steps_are_links(model, from, direction)
+  }
+}
+
+proof fn steps_are_links(model: Model, from: Position, direction: Direction) {
   claim every to: Position {
     graph.is_step(model.links(), from, to, direction) == any link in 1..=model.link_count() {
       model.is_stored(link)
