@@ -427,7 +427,6 @@ pub fn Records.neighbors(
       and search.lists_neighbors(stored.links(), position, direction, goal, result)
   }
 
-  proof model.every_position_is_taken(stored)
   id = @movement_at(position)
   var found = List<Position>(), link = @newest_link(id, direction), walked = 0
   spec at_start = self
@@ -479,7 +478,7 @@ fn Records.near_neighbors(
     search.lists_neighbors(stored.links(), position, direction, goal, found)
   }
 
-  proof model.links_point_forward(stored)
+  proof model.links_point_forward(stored)  // So no neighbor is on the side away from the goal.
   proof model.steps_lead_to_neighbors(stored, position, direction)
   (from, to) = if direction is :forward { (position + 1, goal) } else { (goal, position - 1) }
   if not @is_quick_to_walk(from, to, direction.opposite(), max_steps) { return none }
@@ -530,7 +529,6 @@ fn Records.neighbors_among(
     }
   }
 
-  proof model.every_position_is_taken(stored)
   var found = List<(LinkNumber, Position)>()
   for position in from..to + 1 {
     if @link_to(id, direction, position) is some(link) { found.push((link, position)) }

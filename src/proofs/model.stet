@@ -22,11 +22,6 @@ pub proof fn steps_lead_to_neighbors(model: Model, from: Position, direction: Di
     }
   } by {
     every_position_is_taken(model)
-    prove every link in 1..=model.link_count() {
-      source = model.source(link, direction)
-      (model.position(source) == from) == (source == model.movement_at(from))
-    }
-
     steps_are_links(model, from, direction)
   }
 }
