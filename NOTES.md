@@ -1,7 +1,8 @@
 # Notes
 
 ## Open questions
-None.
+- Should a waiting writer also stop if a backup is copied over `pages` in place, as `cp` does? That's still the same file, and it looks like another planner's change. So for now the writer goes on, and its answer is true of the restored store.
+- Should a store's own journal be finished if some other page is damaged? Those may be the very bytes of a torn backup, so for now rule 13 comes first.
 
 ## Rules that must always hold
 1. Every movement has one position, which no other movement has, and it comes before all that it's constrained to come before.
@@ -43,11 +44,11 @@ None.
 - Privacy comes from the folder's permissions. The journal gets those of any new file.
 - A `journal` that's left after a crash is part of the store, so copy the whole folder and never delete it. The next command that writes clears it away.
 - To restore a backup, replace the whole folder. If its `pages` is put beside a later journal, commands exit with 3 and leave both files alone, unless that journal has every page that differs. Then the later state stands.
-- A journal isn't finished over a damaged page that it lacks either, since that may be a torn page of a backup. Writers exit with 3, and questions may still be answered from the other pages.
+- A journal isn't finished over a damaged page that it lacks either. Writers exit with 3, and questions may still be answered from the other pages.
 - A journal in format 1 doesn't list the other pages. So beside one, every command first checks the store as `check` does, and exits with 3 if that fails.
 - A store that's put back whole is a restored backup, and not damage under rule 7. That covers an older manifest together with the pages that it lists, and an older journal if a crash has spoiled both the manifest and the first page.
 - A command stays with the folder that it opened, and never touches one that's put in its place. If that folder or its `pages` is replaced while a writer waits or works, the writer exits with 3, prints no answer and saves nothing in the new store, even if it had nothing to change or was refused. It isn't safe to replace just `pages` during the commit itself. A question answers from the files that it opened.
-- Copying over `pages` in place stops a writer in the same way, once it has its turn. To one that's still waiting it looks like another planner's change, so that one goes on, from the restored contents.
+- Copying over `pages` in place stops a writer in the same way, between getting its turn and committing. One that's still waiting goes on, from the restored contents.
 - STORE may be a symbolic link, but `pages` and `journal` may not.
 - A store in format 1, which has no manifest, is read as it is, and the first command that writes upgrades it, even `init`. The build that made it can't open it after that. A page that went stale before the upgrade is only found by `check`, and only if the records disagree.
 - The first removal that's saved puts a store in format 3 for good, and earlier builds then say that it isn't a store. Until then it stays in format 2.

@@ -59,7 +59,15 @@ A removed record is marked where it lies. So removing a movement with a few cons
 
 Page 0 counts `prefer`'s trades, so that a journal from before one is known to be older. That needs no new format: earlier builds still open the store and keep the count, but don't look at it.
 
-A `link` that moves little takes a few milliseconds, even among a million movements, and so does a `prefer`, however far apart its two are. There, about half of that goes on the manifest, which has 8 bytes for each page, and is read and written whole. Loading 15,000 constraints on 5,000 shuffled movements takes 0.3 s. A load's time follows how much has to move, so nine times as many of both take 44 s, while a million that are already in order take 1.3 s. A command holds the pages that it touches in memory, and needs about four times their size to commit them.
+A `link` that moves little takes a few milliseconds, even among a million movements, and so does a `prefer`, however far apart its two are. There, about half of that goes on the manifest, which has 8 bytes for each page, and is read and written whole. Loading 15,000 constraints on 5,000 shuffled movements takes 0.3 s. A load's time mostly follows how much has to move, so nine times as many of both take 44 s, while a million that are already in order take 1.3 s. A command holds the pages that it touches in memory, and needs about four times their size to commit them.
+
+A search that comes to a busy junction tries the positions in its stretch, if that's much quicker than following all of the junction's links. So 100,000 arrivals that each move past a junction with 100,000 departures load in half a second. These loads can still be slow, though little or nothing moves:
+- **Links whose two movements are both busy.** Looking for a repeat, or for a link to remove, walks the shorter of their lists. Linking each of 2,000 arrivals to each of 2,000 departures takes three minutes, and so does loading that store's export.
+- **Searches that come to a busy junction in a stretch that's long, or has many links of its own.** Each can cost as much as all of the junction's links. Moving 10,000 arrivals past two linked junctions, with 10,000 departures each, takes 2 s, and twice as many of both take 12 s.
+- **Refusals.** Each searches its stretch until it finds the loop. Refusing a link back to a junction from each of its 10,000 departures takes 2.5 s.
+- **Many removed links** in the lists that are walked, as above.
+
+Until a writer clears a leftover journal away, every command compares it with each page's checksum. That takes 30 ms among a million movements.
 
 ## What's proved
 A store is *sound* if every movement has its own position, and the order respects every stored constraint. Also, no constraint is stored twice or names a removed movement, and each movement's record lists exactly its own constraints (src/model.stet). A constraint that was removed doesn't count as stored.
@@ -80,9 +88,11 @@ Those proofs start once a request has been read and its names looked up, and sto
 
 These are proved of how a change is committed:
 - The journal that's saved holds exactly the changed pages and a manifest with their checksums, and decodes to the same. The pages in a journal that a crash left behind count as changed.
+- A writer only takes over a leftover journal once it has read every page that the journal lists but lacks, and found the listed checksum. A journal in format 1 lists none.
 - A commit only writes what's in its journal, and only after that has been saved.
 - A commit only succeeds, or removes its journal, once every changed page and then the manifest have been written and synced. With no changed pages, it may just succeed.
 - A command that can change the store only succeeds if its commit did. A question never commits, and nor does a strict `load` that reports a refusal.
+- A command that can change the store only answers after a check that the store hasn't been replaced, even if it changed nothing or was refused. That the check notices a replacement is only tested.
 
 Those proofs are about which calls are made to the disk, and in what order. That a store survives a crash is only tested.
 
@@ -96,8 +106,11 @@ Those proofs are about which calls are made to the disk, and in what order. That
 - That the first removal puts a store in format 3. That the previous build then refuses it was tried by hand.
 - That a change is all there or not at all after a kill, a power cut or a disk failure, and that a confirmed one is kept. These are simulated at each file operation, also for a writer that's finishing a leftover journal as it makes its own change. The built program is killed as it commits, too.
 - That commands which run at the same time act as if they took turns, and that a stream of questions doesn't keep a change out.
-- That a folder which is put in a store's place isn't harmed by a command that's still running.
+- That a folder which is put in a store's place isn't harmed by a command that's still running. That a writer whose `pages` or folder is replaced as it waits, or whose folder is replaced as it commits, exits with 3 and gives no answer.
+- That a backup's `pages` and a later journal that doesn't fit them are left as they were, also if the backup was copied in mid-commit or either is in format 1.
+- That following the advice after a failed commit gives the store of a single run, and that the message about lost output says what was saved. Both are tried on drawn commands.
+- That loads around a busy junction are quick and give the right positions, in twelve shapes, and that the quicker search finds the junction's neighbors in the same order.
 - That a leftover journal is found, that the manifest reads back, that a file which is cut short or emptied is reported as damage, and that a store from before the manifest is read and upgraded.
 
 ## What's checked as it runs
-Whenever a page, the manifest or the journal is read from the disk, its checksum is checked. A page also has to be the copy that the manifest lists, and a journal mustn't be older than the manifest or the first page, so an older copy of either is reported as damage. So is a backup's `pages` beside a later journal that doesn't fit it. If the manifest is put back too, along with every page that a command reads, that's a restored backup, and the command answers from it. An older journal can pass for one too, if a crash has spoiled both the manifest and the first page.
+Whenever a page, the manifest or the journal is read from the disk, its checksum is checked. A page also has to be the copy that the manifest lists, and a journal mustn't be older than the manifest or the first page, so an older copy of either is reported as damage. So is a backup's `pages` beside a later journal that doesn't fit it, though for a journal in format 1 that's only noticed if the records then disagree. If the manifest is put back too, along with every page that a command reads, that's a restored backup, and the command answers from it. An older journal can pass for one too, if a crash has spoiled both the manifest and the first page.
