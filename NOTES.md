@@ -1,9 +1,5 @@
 # Notes
 
-## Open questions
-- Should a waiting writer also stop if a backup is copied over `pages` in place, as `cp` does? That's still the same file, and it looks like another planner's change. So for now the writer goes on, and its answer is true of the restored store.
-- Should a store's own journal be finished if some other page is damaged? Those may be the very bytes of a torn backup, so for now rule 13 comes first.
-
 ## Rules that must always hold
 1. Every movement has one position, which no other movement has, and it comes before all that it's constrained to come before.
 2. A constraint is refused exactly when it would close a loop. A refusal changes nothing, and the loop that's shown is made of that constraint and ones that are stored.
@@ -15,11 +11,10 @@
 8. A removal takes away exactly what was named, with a movement's own constraints, and never changes another movement's position. Nothing is bridged.
 9. What was removed never again causes a refusal or a move, or appears in an answer, unless it's entered again.
 10. Loading an export into an empty store gives the same movements in the same sequence, with the same constraints.
-11. `prefer` never moves any movement but the two that it names.
-12. `prefer` never adds or removes a constraint.
-13. A journal is never written over pages that it doesn't fit.
-14. Repeating a command on the program's advice gives the same store as running it once.
-15. No reply tells a planner that a change is in the store when it isn't.
+11. `prefer` never moves any movement but the two that it names, and never adds or removes a constraint.
+12. A journal is never written over pages that it doesn't fit.
+13. Repeating a command on the program's advice gives the same store as running it once.
+14. No reply tells a planner that a change is in the store when it isn't.
 
 ## Other rules
 - Positions run from 1. A removed movement's position stays empty for good, and a new movement goes one past the highest ever given, even if its name was used before.
@@ -34,22 +29,18 @@
 - Naming one movement twice in `prefer` is a mistake in the request, and exits with 2.
 - `load` skips blank lines and those that begin with `#`. If a line is malformed, or a `link` names a movement that's unknown at that line, nothing is saved. An `unlink` or `remove` of something that isn't there is no mistake, and no refusal.
 - Plain `load` goes on past a refusal, and gives the positions that single links would, even where that's slow.
-- A `load` that mixes removals with additions needn't be safe to repeat: its lines apply in order to the store as it is. After a kill, look before you repeat one.
 - A `load --strict` that has a refusal writes nothing at all, so it doesn't clear a leftover journal or upgrade the store either.
 - Refusals have no history. `why` answers from today's constraints.
-- A command that fails or is killed while it commits may still have made its change. Running it again settles that, except for a `load` that mixes removals with additions, whose message says to look first. That goes by the kinds of its lines, and not by what they changed.
+- A command that fails or is killed while it commits may still have made its change, and a failed one says to run it again. A `load` that mixes removals with additions says to look first, since its lines would apply in order to the store as it then is. That goes by the kinds of its lines, and not by what they changed.
 - If a reply can't be written, the command exits with 3, and says whether it was done, was refused with nothing saved, or was a plain `load` that saved all but its refused links. A question counts as done, whatever its answer.
 - A command that writes waits for those that are running, with no time limit, and new commands wait behind it. Only the next in line keeps its place, and those behind it are served in no set order.
 - Questions run side by side, and never write, even after a crash. So one may show a change that was never confirmed, and that a power cut then undoes.
 - Privacy comes from the folder's permissions. The journal gets those of any new file.
 - A `journal` that's left after a crash is part of the store, so copy the whole folder and never delete it. The next command that writes clears it away.
-- To restore a backup, replace the whole folder. If its `pages` is put beside a later journal, commands exit with 3 and leave both files alone, unless that journal has every page that differs. Then the later state stands.
-- A journal isn't finished over a damaged page that it lacks either. Writers exit with 3, and questions may still be answered from the other pages.
-- A journal in format 1 doesn't list the other pages. So beside one, every command first checks the store as `check` does, and exits with 3 if that fails.
+- A leftover journal is only finished if every page that it lacks is the copy that it was saved for. So if a backup's `pages` is put beside a later journal, commands exit with 3 and leave both files alone, unless that journal has every page that differs, and then the later state stands. A damaged page that it lacks stops writers in the same way, though questions may still be answered from the other pages. A journal in format 1 doesn't list those pages, so beside one, every command first checks the store as `check` does.
 - A store that's put back whole is a restored backup, and not damage under rule 7. That covers an older manifest together with the pages that it lists, and an older journal if a crash has spoiled both the manifest and the first page.
-- A command stays with the folder that it opened, and never touches one that's put in its place. If that folder or its `pages` is replaced while a writer waits or works, the writer exits with 3, prints no answer and saves nothing in the new store, even if it had nothing to change or was refused. It isn't safe to replace just `pages` during the commit itself. A question answers from the files that it opened.
-- Copying over `pages` in place stops a writer in the same way, between getting its turn and committing. One that's still waiting goes on, from the restored contents.
+- A restore takes no lock, so a command stays with the files that it opened, and never touches a folder that's put in their place. A question answers from those files. A writer exits with 3, prints no answer and saves nothing in the new store if the folder or `pages` is replaced while it waits or works, even if it had nothing to change or was refused. Copying over `pages` in place stops a writer only once it has its turn: one that's still waiting goes on from the restored contents. It isn't safe to replace or overwrite just `pages` during the commit itself.
 - STORE may be a symbolic link, but `pages` and `journal` may not.
 - A store in format 1, which has no manifest, is read as it is, and the first command that writes upgrades it, even `init`. The build that made it can't open it after that. A page that went stale before the upgrade is only found by `check`, and only if the records disagree.
-- The first removal that's saved puts a store in format 3 for good, and earlier builds then say that it isn't a store. Until then it stays in format 2.
+- A store stays in format 2 until its first removal is saved, and is then in format 3 for good. The format 2 build says that such a folder isn't a store, and the format 1 build calls it damaged.
 - A `pages` file that's empty is damage, and `init` leaves it alone. A folder with no such file, or whose `init` didn't commit, isn't a store.
