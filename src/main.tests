@@ -399,15 +399,48 @@ test "a planner links a junction's departures and then its arrivals" with scenar
   })
 }
 
+const line_forms = "`add NAME`, `link FIRST -> SECOND`, `unlink FIRST -> SECOND` or `remove NAME`"
+
+test "a planner loads a file from Windows, and uses names with a # or a dash" with scenarios {
+  with_store(() => {
+    expect run_command("plan init") == CommandResult {}
+    timetable = """
+      # Friday
+      add freight
+      add local
+
+      add express
+      add relief # 2
+      link express -> freight
+      link freight -> local
+      link local -> relief # 2
+      link freight -> relief # 2
+      """
+    expect run_command("plan load", input: "\u{feff}{timetable.replace("\n", "\r\n")}")
+      == printed("added 4 movements, 4 constraints; refused 0\n")
+    expect run_command("plan load", input: "add shunt\nlink shunt express\n")
+      == failed(2, "line 2: expected {line_forms}; nothing was saved")
+    expect run_command("plan add -- -parcels freight shunt")
+      == printed("5 -parcels\n2 freight\n6 shunt\n")
+
+    expect run_command("plan forces express 'relief # 2'")
+      == printed("yes: express -> freight -> relief # 2\n")
+    shown = "local -> express -> freight -> local"
+    expect run_command("plan why local express")
+      == printed("refused: local -> express would close the loop {shown}\n", 1)
+    expect run_command("plan prefer shunt freight")
+      == printed("refused: trading shunt and freight would break freight -> local\n", 1)
+  })
+}
+
 test "load saves nothing if a line has a mistake" with scenarios {
   with_store(() => {
     expect run_command("db load", input: "add f\nlink b -> a\nlink a -> x")
       == failed(2, "line 3: there's no movement named \"x\"; nothing was saved")
     expect run_command("db load", input: "remove b\nlink a -> b")
       == failed(2, "line 2: there's no movement named \"b\"; nothing was saved")
-    forms = "`add NAME`, `link FIRST -> SECOND`, `unlink FIRST -> SECOND` or `remove NAME`"
     expect run_command("db load", input: "add f\nlink a b")
-      == failed(2, "line 2: expected {forms}; nothing was saved")
+      == failed(2, "line 2: expected {line_forms}; nothing was saved")
     expect run_command("db check") == printed("ok: 5 movements, 0 constraints\n")
   })
 }
