@@ -2,46 +2,14 @@
 //
 // An area's pages come in extents of 1, 2, 4, 8… consecutive pages. So page 0 has room to list them
 // all, and any byte can be found without reading another page.
-import bytes { Bytes }
 import ./damage { Damaged }
-import ./journal { Page, page_capacity }
-import ./manifest
+import ./format/header { Area, Counts, Header, Layout, is_in_format_1 }
+import ./format/manifest
+import ./format/page { page_capacity, word_size }
 import ./pager { Access, Pager }
-
-// Page 0 begins with this, and the Layout follows. Change its number if a record's fields change.
-const format_2_signature = "stored order of events 2\n"
-
-// Format 3 may have records that are marked as removed, and their Counts follow the Layout. Earlier
-// builds refuse it, so it's only used once something has been removed.
-const format_3_signature = "stored order of events 3\n"
-
-// Format 1 has the same pages, but no manifest. The first command that writes upgrades it.
-const format_1_signature = "stored order of events 1\n"
-
-// This divides `page_capacity`, so no word is split between two pages.
-const word_size = 8
-
-// The last word of page 0 counts the times that two movements have traded positions by hand. It's 0
-// in a store from an earlier build, and those builds leave it alone, so it needs no new format.
-const trade_count_at = page_capacity - word_size
-
-pub type Area = movements | links | order | names | name_ends | name_index
 
 // The folder has no store, or has one in a format that this program doesn't know.
 pub data NotAStore {}
-
-// `extents` has the number of each extent's first page.
-data Allocation { size: Size = 0, extents: List<Size> = [] }
-data Layout { areas: List<Allocation> } where areas.size == Area.all.size
-
-Layout is Bytes { is_saved = true }
-
-pub data Counts { movements: Size = 0, links: Size = 0 }
-
-Counts is Bytes { is_saved = true }
-
-// What page 0 holds.
-data Header { layout: Layout, removed: Counts, trade_count: u64 }
 
 // Proofs can't see into the file. So `supposed` stands for the words that it holds, and follows
 // each write, and `reads_agree` says that every word so far has been read as that has it. Claims
@@ -49,9 +17,7 @@ data Header { layout: Layout, removed: Counts, trade_count: u64 }
 // empty. That the pages do behave like this is only tested.
 pub type Areas {
   pages: Pager,
-  layout: Layout,
-  pub readonly removed: Counts = Counts {},
-  trade_count: u64 = 0,
+  header: Header,
   has_new_header: Bool,
   supposed: ProofOnly<SpecMap<(Area, Int), Size>> = proof_only(SpecMap()),
   pub readonly reads_agree: ProofOnly<Bool> = proof_only(true),
@@ -69,7 +35,7 @@ pub spec fn Words.has_same(self, area: Area, other: Words) -> Bool {
     and every index: Size { @at(area, index) == other.at(area, index) }
 }
 
-pub spec fn Areas.words(self) -> Words { Words { values: @supposed, layout: @layout } }
+pub spec fn Areas.words(self) -> Words { Words { values: @supposed, layout: @header.layout } }
 
 pub spec fn Areas.has_only_read_since(self, earlier: Areas) -> Bool {
   identical(@words(), earlier.words()) and (earlier.reads_agree or not @reads_agree)
@@ -85,49 +51,21 @@ pub spec fn Areas.has_only_changed(self, changed: [Area], earlier: Areas) -> Boo
 pub fn open(folder: Path, access: Access) -> Areas {
   var pages = pager.open(folder, access, has_later_header)
   if pages.page_count() > 0 {
-    header = pages.read_page(0, page => decode_header(page)) else fail NotAStore {}
-    header.layout.check_page_count(pages.page_count())
-    is_format_1 = pages.read_page(0, page => page.starts_with(format_1_signature))
+    header = pages.read_page(0, page => Header.read_from(page)) else fail NotAStore {}
+    check_page_count(header.layout, pages.page_count())
+    is_format_1 = pages.read_page(0, page => is_in_format_1(page))
     if not is_format_1 and not pages.had_manifest { fail manifest.lost() }
-    return Areas {
-      pages,
-      layout: header.layout,
-      removed: header.removed,
-      trade_count: header.trade_count,
-      has_new_header: is_format_1,
-    }
+    return Areas { pages, header, has_new_header: is_format_1 }
   }
 
   if access is not :create { fail NotAStore {} }
   _ = pages.allocate(1)
-  Areas { pages, layout: Layout { areas: Area.all.map(_ => Allocation {}) }, has_new_header: true }
-}
-
-fn Header.write_to(self, edit page: Page) {
-  start = if @removed == Counts {} {
-    concat([format_2_signature, bytes.encode(@layout)])
-  } else {
-    concat([format_3_signature, bytes.encode(@layout), bytes.encode(@removed)])
-  }
-
-  page[..start.size].copy_from(start)
-  page.store_le64(trade_count_at, @trade_count)
-}
-
-fn decode_header(page: [u8]) -> Header? {
-  signature = try [format_1_signature, format_2_signature, format_3_signature].first_where(
-    known => page.starts_with(known)
-  )
-  var at = signature.size
-  layout = try bytes.try_decode_at<Layout>(page, edit at)
-  trade_count = page.load_le64(trade_count_at)
-  if signature != format_3_signature { return Header { layout, removed: Counts {}, trade_count } }
-  Header { layout, removed: try bytes.try_decode_at<Counts>(page, edit at), trade_count }
+  Areas { pages, header: Header.empty(), has_new_header: true }
 }
 
 // If the file has lost its last pages, their numbers would be given out again, to another area.
-fn Layout.check_page_count(self, found: Size) {
-  expected = 1 + @areas.sum(area => pages_in_extents(area.extents.size))
+fn check_page_count(layout: Layout, found: Size) {
+  expected = 1 + layout.areas.sum(area => pages_in_extents(area.extents.size))
   if found != expected {
     fail Damaged { what: "it should have {expected} pages, but has {found}" }
   }
@@ -136,8 +74,8 @@ fn Layout.check_page_count(self, found: Size) {
 // Every change makes an area or a count of removals or trades grow, and none ever shrinks. So the
 // file's own page 0 shows that a journal is too old, even after a crash has cut off the manifest.
 fn has_later_header(in_file: [u8], in_journal: [u8]) -> Bool {
-  written = decode_header(in_file) else return false
-  saved = decode_header(in_journal) else return false
+  written = Header.read_from(in_file) else return false
+  saved = Header.read_from(in_journal) else return false
   for index, area in written.layout.areas {
     if area.size > saved.layout.areas[index].size { return true }
   }
@@ -152,8 +90,7 @@ pub fn Areas.commit(take self) {
   claim before Pager.change_page(_, number, _) { number == 0 }
 
   if @has_new_header {
-    header = Header { layout: @layout, removed: @removed, trade_count: @trade_count }
-    @pages.change_page(0, (edit page) => header.write_to(edit page))
+    @pages.change_page(0, (edit page) => @header.write_to(edit page))
   }
 
   @pages.commit()
@@ -161,22 +98,26 @@ pub fn Areas.commit(take self) {
 
 pub fn Areas.abandon(take self) { @pages.abandon() }
 
+pub fn Areas.removed(self) -> Counts { @header.removed }
+
 pub fn Areas.count_removed(edit self, more: Counts) {
   @has_new_header = true
-  @removed.movements += more.movements
-  @removed.links += more.links
+  @header.removed.movements += more.movements
+  @header.removed.links += more.links
 }
 
 pub fn Areas.count_trade(edit self) {
   @has_new_header = true
-  @trade_count += 1
+  @header.trade_count += 1
 }
 
 pub fn Areas.verify_pages(edit self) { @pages.verify_pages() }
 
 pub fn Areas.has_unchecked_journal(self) -> Bool { @pages.has_unchecked_journal }
 
-pub fn Areas.word_count(self, area: Area) -> Size { @layout.areas[Int(area)].size / word_size }
+pub fn Areas.word_count(self, area: Area) -> Size {
+  @header.layout.areas[Int(area)].size / word_size
+}
 
 pub fn Areas.word(edit self, area: Area, index: Int) -> Size {
   claim @has_only_read_since(old self)
@@ -250,7 +191,7 @@ pub fn Areas.append_bytes(edit self, area: Area, added: [u8]) -> Size {
 // Adds zeros at the end, and returns where they start.
 fn Areas.grow(edit self, area: Area, byte_count: Size) -> Size {
   @has_new_header = true
-  edit allocation = @layout.areas[Int(area)]
+  edit allocation = @header.layout.areas[Int(area)]
   start = allocation.size
   allocation.size += byte_count
   while pages_in_extents(allocation.extents.size) < allocation.size.ceil_div(page_capacity) {
@@ -262,7 +203,7 @@ fn Areas.grow(edit self, area: Area, byte_count: Size) -> Size {
 
 // Returns the number of the page that has this byte, and the byte's offset there.
 fn Areas.locate(self, area: Area, offset: Int) -> (Size, Size) {
-  allocation = @layout.areas[Int(area)]
+  allocation = @header.layout.areas[Int(area)]
   if not 0 <= offset < allocation.size {
     fail Damaged { what: "a record points outside the {area.name} area" }
   }

@@ -1,5 +1,6 @@
 import random
 import system { FakeDisk }
+import ./format/page { page_size }
 
 with Fs, Disk, FileInfo, FileControl = FakeDisk.new()
 
@@ -81,7 +82,7 @@ test "a store stays in format 2 until something is removed, and then in format 3
   later.append_words(:order, [8])
   later.commit()
   expect Fs.files["db/pages"].starts_with("stored order of events 3\n")
-  expect open("db", :read).removed == removed
+  expect open("db", :read).removed() == removed
 }
 
 test "the count of trades outlasts later changes, and leaves the format as it is" {
@@ -97,7 +98,7 @@ test "the count of trades outlasts later changes, and leaves the format as it is
   later.append_words(:order, [7])
   if each(false, true) { later.count_removed(Counts { links: 1 }) }
   later.commit()
-  expect open("db", :read).trade_count == 2
+  expect open("db", :read).header.trade_count == 2
 }
 
 test "a file with no signature isn't a store" {
@@ -114,13 +115,13 @@ test "a file that has lost whole pages is reported" {
   var areas = open("db", :create)
   areas.append_words(:order, [7])
   areas.commit()
-  Fs.files["db/pages"].truncate(journal.page_size)
+  Fs.files["db/pages"].truncate(page_size)
   expect open("db", :write) fails Damaged { what: "it should have 2 pages, but has 1" }
 }
 
 test "a file that has lost just its manifest isn't taken for format 1" {
   open("db", :create).commit()
-  Fs.files["db/pages"].truncate(journal.page_size)
+  Fs.files["db/pages"].truncate(page_size)
   expect open("db", :read) fails Damaged {
     what: "the file of pages doesn't end with a sound manifest",
   }

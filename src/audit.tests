@@ -1,5 +1,6 @@
 import system { FakeDisk }
-import ./areas { Area }
+import ./areas
+import ./format/header { Area }
 
 with Fs, Disk, FileInfo, FileControl = FakeDisk.new()
 

@@ -1,8 +1,8 @@
 // What each command does within its transaction, and how it words its reply.
-import ./areas { Counts }
 import ./audit
 import ./batch { BadLine, Line }
 import ./constraints { Chain, Constraint }
+import ./format/header { Counts }
 import ./graph { Position }
 import ./names { Name }
 import ./records { Records, UnknownMovement }

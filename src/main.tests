@@ -5,7 +5,7 @@ import server/scenarios {
   CommandResult, check_all_or_nothing, check_concurrent, main_host, power_loss, read_file_bytes,
   run_command, set_disk_fault, start_command, write_file,
 }
-import ./journal { page_size }
+import ./format/page { page_size }
 
 // Runs a test's commands on a machine whose store, db, has the movements a to e in that order.
 fn with_store(scene: fn()) {

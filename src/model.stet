@@ -1,6 +1,7 @@
 // What the records' words mean, and what makes a store sound. This is only for claims, so it spells
 // out the layout again, and shares no helper with the code that it judges.
-import ./areas { Area, Words }
+import ./areas { Words }
+import ./format/header { Area }
 import ./graph { Direction, Link, Position }
 import ./ordering
 import ./renumber { Moves, moved }

@@ -2,8 +2,9 @@
 // stay in memory until `commit`, so dropping a Pager abandons them.
 import io
 import ./damage { Damaged }
-import ./journal { Journal, Page, page_capacity, page_size }
-import ./manifest { Manifest }
+import ./format/journal { Journal }
+import ./format/manifest { Manifest }
+import ./format/page { Page, page_capacity, page_size }
 
 // Readers share the file, and a writer has it to itself. To create is to write, and to make the
 // folder and the file if they're missing.

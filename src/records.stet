@@ -10,8 +10,9 @@
 // A removed link keeps its place in both lists, with `removed_mark` added to its two ids. To take
 // it out would mean walking the lists, and a busy junction's are long. A removed movement keeps its
 // record, and its id in the order is marked in the same way. That position is a gap.
-import ./areas { Area, Areas, Counts }
+import ./areas { Areas }
 import ./damage { Damaged }
+import ./format/header { Area, Counts }
 import ./graph { Direction, Position }
 import ./model { Model }
 import ./names { Id, Name }
@@ -77,7 +78,7 @@ pub fn Records.ever_added(self) -> Counts {
   Counts { movements: @last_position(), links: @last_link() }
 }
 
-pub fn Records.ever_removed(self) -> Counts { @areas.removed }
+pub fn Records.ever_removed(self) -> Counts { @areas.removed() }
 
 // The highest position that has ever been given.
 pub fn Records.last_position(self) -> Position { @areas.word_count(:order) }
@@ -270,7 +271,7 @@ fn Records.place(edit self, placements: [Placement]) {
 
 fn Records.last_link(self) -> LinkNumber { @areas.word_count(:links) / link_words }
 
-pub fn Records.link_count(self) -> Int { @last_link() - @areas.removed.links }
+pub fn Records.link_count(self) -> Int { @last_link() - @areas.removed().links }
 
 pub fn Records.add_link(edit self, first: Id, second: Id) {
   require @last_link() < model.max_links

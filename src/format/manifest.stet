@@ -2,8 +2,8 @@
 // checksum only shows that the page was once written there. This shows that it's the latest copy.
 import bytes { Bytes }
 import io
-import ./damage { Damaged, checksum_size }
-import ./journal { page_capacity, page_size }
+import ../damage { Damaged, checksum_size }
+import ./page { page_capacity, page_size }
 
 // `generation` counts the commits.
 pub data Manifest { generation: u64, checksums: List<u64> }

@@ -3,17 +3,11 @@
 // committed as soon as its journal exists.
 import bytes { Bytes }
 import io
-import ./damage { Damaged }
+import ../damage { Damaged }
 import ./manifest { Manifest }
+import ./page { Page }
 
 const file_name = "journal"
-
-pub const page_size = 4096
-
-// How many of a page's bytes are left beside its checksum.
-pub const page_capacity = page_size - damage.checksum_size
-
-pub type Page = [u8; page_capacity]
 
 pub data Journal {
   old_page_count: Size,  // The pages from here on are new, so `pages` has all of them.
