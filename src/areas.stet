@@ -6,7 +6,8 @@ import ./damage { Damaged }
 import ./format/header { Area, Counts, Header, Layout, is_in_format_1 }
 import ./format/manifest
 import ./format/page { page_capacity, word_size }
-import ./pager { Access, Pager }
+import ./locks { Access }
+import ./pager { Pager }
 
 // The folder has no store, or has one in a format that this program doesn't know.
 pub data NotAStore {}

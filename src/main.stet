@@ -11,15 +11,16 @@ import ./batch { BadLine, Line }
 import ./commands { Reply, Verdict }
 import ./constraints { Constraint, SameMovement }
 import ./damage { Damaged }
+import ./locks { Access }
 import ./names { Name }
-import ./pager { Access }
+import ./pager
 import ./records { UnknownMovement }
 
 // A commit is the only way that anything is written. The rest create an empty store and lock it.
 claim never uses files except [
   files.read,
   pager.Pager.commit,
-  pager.create_if_missing,
+  locks.create_if_missing,
   io.Folder.open_to_edit,
   io.Folder.open_to_write,
   io.Folder.lock,
@@ -117,7 +118,7 @@ fn run(folder: Path, command: Command) -> Reply {
 
   // The harm that must never happen: a writer answers from pages that are no longer the store's.
   claim if succeeds and access_for(command) is not :read {
-    after records.open(_, _) returned _ { pager.Pager.fail_if_replaced returned _ }
+    after records.open(_, _) returned _ { locks.Turn.fail_if_swapped_or_overwritten returned _ }
   }
 
   // A movement or a constraint that was only half stored, moved or removed is never committed.

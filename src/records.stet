@@ -14,9 +14,10 @@ import ./areas { Areas }
 import ./damage { Damaged }
 import ./format/header { Area, Counts }
 import ./graph { Direction, Position }
+import ./locks { Access }
 import ./model { Model }
 import ./names { Id, Name }
-import ./pager { Access }
+import ./pager
 import ./renumber { Moves, moved }
 import ./search
 
