@@ -49,8 +49,7 @@ pub spec fn Areas.has_only_changed(self, changed: [Area], earlier: Areas) -> Boo
   }
 }
 
-pub fn open(folder: Path, access: Access) -> Areas {
-  var pages = pager.open(folder, access, has_later_header)
+pub fn open(take pages: Pager, access: Access) -> Areas {
   if pages.page_count() > 0 {
     header = pages.read_page(0, page => Header.read_from(page)) else fail NotAStore {}
     check_page_count(header.layout, pages.page_count())
@@ -70,20 +69,6 @@ fn check_page_count(layout: Layout, found: Size) {
   if found != expected {
     fail Damaged { what: "it should have {expected} pages, but has {found}" }
   }
-}
-
-// Every change makes an area or a count of removals or trades grow, and none ever shrinks. So the
-// file's own page 0 shows that a journal is too old, even after a crash has cut off the manifest.
-fn has_later_header(in_file: [u8], in_journal: [u8]) -> Bool {
-  written = Header.read_from(in_file) else return false
-  saved = Header.read_from(in_journal) else return false
-  for index, area in written.layout.areas {
-    if area.size > saved.layout.areas[index].size { return true }
-  }
-
-  written.removed.movements > saved.removed.movements
-    or written.removed.links > saved.removed.links
-    or written.trade_count > saved.trade_count
 }
 
 pub fn Areas.commit(take self) {
@@ -113,8 +98,6 @@ pub fn Areas.count_trade(edit self) {
 }
 
 pub fn Areas.verify_pages(edit self) { @pages.verify_pages() }
-
-pub fn Areas.has_unchecked_journal(self) -> Bool { @pages.has_unchecked_journal }
 
 pub fn Areas.word_count(self, area: Area) -> Size {
   @header.layout.areas[Int(area)].size / word_size

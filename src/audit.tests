@@ -1,6 +1,7 @@
 import system { FakeDisk }
-import ./areas
+import ./areas { open_areas }
 import ./format/header { Area }
+import ./recovery
 
 with Fs, Disk, FileInfo, FileControl = FakeDisk.new()
 
@@ -8,7 +9,7 @@ const mark = 1 << 55
 
 // Saves the movements a and b, with the constraint a -> b.
 fn save_sample() {
-  var store = records.open("db", :create)
+  var store = recovery.open_records("db", :create)
   a = store.add_movement("a")
   b = store.add_movement("b")
   store.add_link(a, b)
@@ -18,11 +19,11 @@ fn save_sample() {
 // Writes wrong words under valid checksums, and returns what the check then finds.
 fn finding(changes: [(Area, Size, Size)]) -> Text? {
   save_sample()
-  var raw = areas.open("db", :write)
+  var raw = open_areas("db", :write)
   for (area, index, word) in changes { raw.set_word(area, index, word) }
   raw.commit()
 
-  var store = records.open("db", :read)
+  var store = recovery.open_records("db", :read)
   check(edit store) catch Damaged(damage) { return damage.what }
   none
 }

@@ -4,6 +4,7 @@ import system { FakeDisk }
 import ./audit
 import ./batch
 import ./commands
+import ./recovery
 
 with Fs, Disk, FileInfo, FileControl = FakeDisk.new()
 
@@ -145,7 +146,7 @@ fn expect_same_links(edit store: Records, accepted: [Constraint]) {
 test "the store agrees with a plain list, as it grows and is reopened" (seed: u32) {
   var rng = random.new(seed), accepted = List<Constraint>()
   for _ in 0..4 {
-    var store = records.open("db", :create)
+    var store = recovery.open_records("db", :create)
     for _ in 0..4 { _ = store.add_movement("m{store.last_position()}") }
     count = store.last_position()
     for _ in 0..count {
@@ -187,13 +188,14 @@ test "the store and its export agree with a plain list, as things come and go" (
   set_time_limit(120s)
   var rng = random.new(seed), accepted = List<Constraint>()
   for _ in 0..4 {
-    var store = records.open("db", :create)
+    var store = recovery.open_records("db", :create)
     for _ in 0..25 { change_and_compare(edit store, edit accepted, edit rng) }
     audit.check(edit store)
     store.commit()
   }
 
-  var store = records.open("db", :read), rebuilt = records.open("rebuilt", :create)
+  var store = recovery.open_records("db", :read)
+  var rebuilt = recovery.open_records("rebuilt", :create)
   lines = batch.parse(commands.export(edit store).text)
   expect commands.load(edit rebuilt, lines, is_strict: true).verdict is :done
   expect scan(edit rebuilt) == scan(edit store).filter(name => name != gap)
@@ -204,7 +206,7 @@ test "preferences agree with a plain list, and change no constraint or answer" (
   set_time_limit(120s)
   var rng = random.new(seed), accepted = List<Constraint>()
   for _ in 0..3 {
-    var store = records.open("db", :create)
+    var store = recovery.open_records("db", :create)
     for _ in 0..25 { change_and_compare(edit store, edit accepted, edit rng) }
     movements = scan(edit store).filter(name => name != gap)
     answers = all_answers(edit store, movements)
@@ -226,7 +228,7 @@ test "the store agrees with a plain list when its records and lists cross pages"
   var rng = random.new(1), accepted = List<Constraint>()
   junctions = ["m0", "m50", "m100"]
   for _ in 0..4 {
-    var store = records.open("db", :create)
+    var store = recovery.open_records("db", :create)
     expect_same_links(edit store, accepted)
     for _ in 0..150 { _ = store.add_movement("m{store.last_position()}") }
     count = store.last_position()
@@ -246,7 +248,7 @@ test "the store agrees with a plain list when its records and lists cross pages"
     store.commit()
   }
 
-  var store = records.open("db", :read)
+  var store = recovery.open_records("db", :read)
   expect accepted.size > 3 * 127
   expect_same_links(edit store, accepted)
   for known in accepted { expect add(edit store, known) is :already_there }
@@ -256,7 +258,7 @@ test "a busy movement's neighbors up to any goal are those in its whole list, in
   seed: u32,
 ) {
   set_time_limit(120s)
-  var rng = random.new(seed), store = records.open("db", :create)
+  var rng = random.new(seed), store = recovery.open_records("db", :create)
   (count, middle) = (241, 121)
   var ids = List.filled_by(count, index => store.add_movement("m{index}"))
   junction = ids.remove(middle - 1)

@@ -15,6 +15,7 @@ import ./locks { Access }
 import ./names { Name }
 import ./pager
 import ./records { UnknownMovement }
+import ./recovery
 
 // A commit is the only way that anything is written. The rest create an empty store and lock it.
 claim never uses files except [
@@ -37,6 +38,9 @@ claim never uses pager.Pager.change_page except [
   records.Records.remove_movement,
   areas.Areas.commit,
 ]
+
+// No store is opened without looking for a leftover journal.
+claim never uses locks.take_turn except [recovery.open_records]
 
 // Keeps train movements in an order that respects every constraint. STORE is a folder.
 data Options { store: cli.File, command: Command }
@@ -134,13 +138,7 @@ fn run(folder: Path, command: Command) -> Reply {
   lines = if command is :load(_) { batch.parse(io.read_stdin()) } else { List<Line>() }
 
   access = access_for(command)
-  var store = records.open(folder, access) catch io.Error { reason: :missing, .. } {
-    fail NotAStore {}
-  }
-
-  // Only the records can show whether such a journal belongs with the pages beside it.
-  if store.has_unchecked_journal() { audit.check(edit store) }
-
+  var store = recovery.open_records(folder, access)
   reply = match command {
     :init => Reply {}
     :add(added) => commands.add(edit store, added)

@@ -777,7 +777,7 @@ fn restore(keeps_old: Bool) {
 
 // Runs a command that has to wait for a slow question, and calls `meanwhile` as it does.
 fn run_after_wait(arguments: Str, input: Str, meanwhile: fn()) -> CommandResult {
-  var question: pager.Pager? = main_host().run_function(() => pager.open("db", :read))
+  var question: pager.Pager? = main_host().run_function(() => pager.open_pager("db", :read))
   waiting = start_command(arguments, piped_input: input.bytes)
   expect waiting.wait_for_exit(1s) is none
   meanwhile()

@@ -1,4 +1,5 @@
 import system { FakeDisk }
+import ./areas { open_areas }
 
 with Fs, Disk, FileInfo, FileControl = FakeDisk.new()
 
@@ -14,14 +15,14 @@ test is_name {
 }
 
 test "every name is found again after the index has grown several times" {
-  var written = areas.open("db", :create)
+  var written = open_areas("db", :create)
   for index in 0..600 {
     expect find(edit written, "train {index}") is none
     expect add(edit written, "train {index}") == Id(index)
   }
 
   written.commit()
-  var reopened = areas.open("db", :read)
+  var reopened = open_areas("db", :read)
   for index in 0..600 {
     expect find(edit reopened, "train {index}") == Id(index)
     expect name_of(edit reopened, Id(index)) == "train {index}"
@@ -29,7 +30,7 @@ test "every name is found again after the index has grown several times" {
 }
 
 test "a name that's added again leads to its newest id, as the index grows" {
-  var written = areas.open("db", :create)
+  var written = open_areas("db", :create)
   for index in 0..600 {
     name = "train {index % 60}"
     known = find(edit written, name)
@@ -39,7 +40,7 @@ test "a name that's added again leads to its newest id, as the index grows" {
 }
 
 test "a name may be longer than a page" {
-  var written = areas.open("db", :create)
+  var written = open_areas("db", :create)
   long = "ü".repeat(5000)
   _ = add(edit written, "a")
   id = add(edit written, long)

@@ -1,26 +1,30 @@
 import sim
 import system { FakeDisk }
 import tasks
+import ./locks { Access }
+import ./recovery
 
 with Fs, Disk, FileInfo, FileControl = FakeDisk.new()
 
+pub fn open_pager(store: Path, access: Access) -> Pager { recovery.open_pages(store, access).pages }
+
 // Adds two pages, and fills every page with the mark.
 fn grow_and_mark(mark: u8) {
-  var pager = open("db", :create)
+  var pager = open_pager("db", :create)
   _ = pager.allocate(2)
   for number in 0..pager.page_count() { pager.change_page(number, (edit page) => page.fill(mark)) }
   pager.commit()
 }
 
 fn marks() -> List<u8> {
-  var pager = open("db", :read), found = List<u8>()
+  var pager = open_pager("db", :read), found = List<u8>()
   for number in 0..pager.page_count() { found.push(pager.read_page(number, page => page[0])) }
   found
 }
 
 // Fills page 1 with the mark, and stops the commit once its journal is saved.
 fn leave_journal(mark: u8) {
-  var pager = open("db", :write)
+  var pager = open_pager("db", :write)
   pager.change_page(1, (edit page) => page.fill(mark))
   Disk.resize.answer_next(:failed(:full))
   expect pager.commit() fails io.Error { reason: :full, .. }
@@ -36,7 +40,7 @@ test "committed pages are read back, and no journal is left" {
 
 test "changes that aren't committed are abandoned" {
   grow_and_mark(1)
-  var pager = open("db", :write)
+  var pager = open_pager("db", :write)
   pager.change_page(0, (edit page) => page.fill(2))
   _ = pager.allocate(1)
   _ = take pager
@@ -56,13 +60,13 @@ test "a power cut keeps all of a commit or none, and a writer finishes what a re
 
   seen = marks()
   expect seen == [2, 2, 2, 2] or (seen == [1, 1] and not is_confirmed)
-  open("db", :write).commit()
+  open_pager("db", :write).commit()
   expect marks() == seen and not Fs.files.has("db/journal")
 }
 
 // Adds a page, and fills that and the listed ones with the mark.
 fn add_and_mark(numbers: [Size], mark: u8) {
-  var pager = open("db", :write)
+  var pager = open_pager("db", :write)
   for number in numbers + [pager.allocate(1)] {
     pager.change_page(number, (edit page) => page.fill(mark))
   }
@@ -118,7 +122,7 @@ test "a writer that's stopped while it finishes a journal keeps that, and all of
       kept = marks()
       expect kept == [2, 3, 3, 1, 2, 3] or ([seen, durable].has(kept) and not is_confirmed)
 
-      open("db", :write).commit()
+      open_pager("db", :write).commit()
       expect durable_marks() == kept
     }
   }
@@ -136,10 +140,10 @@ test "a journal is finished over a copy from any moment exactly if its other pag
 
   Fs.files["db/pages"] = backup
   if [0, 2, 3, 4].all(number => page_of(backup, number) == page_of(own, number)) {
-    open("db", :write).commit()
+    open_pager("db", :write).commit()
     expect marks() == later_marks
   } else {
-    expect open("db", :write) fails Damaged { .. }
+    expect open_pager("db", :write) fails Damaged { .. }
     expect Fs.files["db/pages"] == backup and Fs.files["db/journal"] == leftover
   }
 }
@@ -161,7 +165,7 @@ test "a file that's cut short is reported" {
   expect marks() fails Damaged { what: "the file of pages doesn't end with a sound manifest" }
 
   Fs.files["db/pages"].truncate(page_size)
-  var pager = open("db", :read)
+  var pager = open_pager("db", :read)
   expect pager.read_page(1, page => page[0]) fails Damaged { what: "page 1 is missing" }
 }
 
@@ -186,7 +190,7 @@ test "an older copy of a page is reported beside a journal, which isn't finished
   grow_and_mark(2)
   leave_journal(7)
   Fs.files["db/pages"][..page_size].copy_from(older)
-  expect open("db", each(Access.all)) fails Damaged {
+  expect open_pager("db", each(Access.all)) fails Damaged {
     what: "the journal was saved for other pages than these",
   }
 }
@@ -195,10 +199,10 @@ test "a damaged page beside a journal stops a writer, and only the readers that 
   grow_and_mark(1)
   leave_journal(7)
   Fs.files["db/pages"][0] ^= 1
-  expect open("db", :write) fails Damaged { what: "page 0 has a wrong checksum" }
+  expect open_pager("db", :write) fails Damaged { what: "page 0 has a wrong checksum" }
   expect marks() fails Damaged { what: "page 0 has a wrong checksum" }
 
-  var reader = open("db", :read)
+  var reader = open_pager("db", :read)
   expect reader.read_page(1, page => page[0]) == 7
 }
 
@@ -206,7 +210,7 @@ test "an older manifest is reported by a page that has changed since" {
   grow_and_mark(1)
   older = copy Fs.files["db/pages"][2 * page_size..]
   leave_journal(7)
-  open("db", :write).commit()
+  open_pager("db", :write).commit()
   Fs.files["db/pages"][2 * page_size..].copy_from(older)
   expect marks() fails Damaged { what: "page 1 isn't the copy that the manifest lists" }
 }
@@ -214,12 +218,12 @@ test "an older manifest is reported by a page that has changed since" {
 test "an older manifest doesn't stop a journal that fits the pages from being finished" {
   grow_and_mark(1)
   older = copy Fs.files["db/pages"][2 * page_size..]
-  var pager = open("db", :write)
+  var pager = open_pager("db", :write)
   pager.change_page(0, (edit page) => page.fill(2))
   pager.commit()
   leave_journal(7)
   Fs.files["db/pages"][2 * page_size..].copy_from(older)
-  open("db", :write).commit()
+  open_pager("db", :write).commit()
   expect marks() == [2, 7]
 }
 
@@ -229,7 +233,7 @@ test "an old journal that's put back doesn't undo a later change" {
   older = copy Fs.files["db/journal"]
   grow_and_mark(2)
   Fs.files["db/journal"] = older
-  expect open("db", each(:read, :write)) fails Damaged {
+  expect open_pager("db", each(:read, :write)) fails Damaged {
     what: "the journal is older than the pages",
   }
 }
@@ -239,13 +243,13 @@ test "a file that's cut short is reported beside a journal too" {
   leave_journal(7)
   size = each(0, 2 * page_size - 1)
   Fs.files["db/pages"].truncate(size)
-  expect open("db", :write) fails Damaged { what: "the file of pages is cut short" }
+  expect open_pager("db", :write) fails Damaged { what: "the file of pages is cut short" }
 }
 
 test "a writer whose folder is replaced doesn't undo a change that was confirmed in the new one" {
   grow_and_mark(1)
   backup = copy Fs.files["db/pages"]
-  var slow = open("db", :write)
+  var slow = open_pager("db", :write)
   for number in 0..2 { slow.change_page(number, (edit page) => page.fill(2)) }
 
   io.remove_tree("db")
@@ -262,7 +266,7 @@ test "however its pages are replaced, a writer fails and leaves the new ones alo
   grow_and_mark(1)
   backup = copy Fs.files["db/pages"]
   grow_and_mark(2)
-  var slow = open("db", :write)
+  var slow = open_pager("db", :write)
   slow.change_page(0, (edit page) => page.fill(3))
 
   Fs.write_file("backup/pages", backup)
@@ -290,7 +294,7 @@ fn pause(ms: Int) { expect tasks.sleep(Duration.from_ms(ms)) is :woke }
 fn Planner.keep_working(self, access: Access) {
   pause(@starts_at)
   for _ in 0..20 {
-    _pager = open("db", access)
+    _pager = open_pager("db", access)
     pause(@turn)
   }
 }
@@ -303,7 +307,7 @@ fn wait_among(others: [Planner], others_access: Access, access: Access, arrives_
     () => {
       pause(arrives_at)
       start = Clock.monotonic()
-      _ = open("db", access)
+      _ = open_pager("db", access)
       Clock.monotonic() - start
     },
   )

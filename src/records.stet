@@ -17,7 +17,7 @@ import ./graph { Direction, Position }
 import ./locks { Access }
 import ./model { Model }
 import ./names { Id, Name }
-import ./pager
+import ./pager { Pager }
 import ./renumber { Moves, moved }
 import ./search
 
@@ -58,13 +58,11 @@ pub spec fn Records.has_only_read_since(self, earlier: Records) -> Bool {
   @areas.has_only_read_since(earlier.areas)
 }
 
-pub fn open(folder: Path, access: Access) -> Records {
+pub fn open(take pages: Pager, access: Access) -> Records {
   // A new store is sound.
-  claim if succeeds {
-    any pager.open returned pages { pages.page_count() > 0 or result.model().is_sound() }
-  }
+  claim if succeeds and (old pages).page_count() == 0 { result.model().is_sound() }
 
-  Records { areas: areas.open(folder, access) }
+  Records { areas: areas.open(pages, access) }
 }
 
 pub fn Records.commit(take self) { @areas.commit() }
@@ -72,8 +70,6 @@ pub fn Records.commit(take self) { @areas.commit() }
 pub fn Records.abandon(take self) { @areas.abandon() }
 
 pub fn Records.verify_pages(edit self) { @areas.verify_pages() }
-
-pub fn Records.has_unchecked_journal(self) -> Bool { @areas.has_unchecked_journal() }
 
 pub fn Records.ever_added(self) -> Counts {
   Counts { movements: @last_position(), links: @last_link() }

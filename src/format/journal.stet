@@ -40,6 +40,4 @@ pub fn load(folder: io.Folder) -> Journal? {
   bytes.try_decode<Journal>(contents) else fail Damaged { what: "the journal can't be decoded" }
 }
 
-pub fn outdated() -> Damaged { Damaged { what: "the journal is older than the pages" } }
-
 pub fn remove(folder: io.Folder) { folder.remove(file_name) }
