@@ -1,6 +1,4 @@
-import sim
 import system { FakeDisk }
-import tasks
 import ./locks { Access }
 import ./recovery
 
@@ -9,21 +7,21 @@ with Fs, Disk, FileInfo, FileControl = FakeDisk.new()
 pub fn open_pager(store: Path, access: Access) -> Pager { recovery.open_pages(store, access).pages }
 
 // Adds two pages, and fills every page with the mark.
-fn grow_and_mark(mark: u8) {
+pub fn grow_and_mark(mark: u8) {
   var pager = open_pager("db", :create)
   _ = pager.allocate(2)
   for number in 0..pager.page_count() { pager.change_page(number, (edit page) => page.fill(mark)) }
   pager.commit()
 }
 
-fn marks() -> List<u8> {
+pub fn marks() -> List<u8> {
   var pager = open_pager("db", :read), found = List<u8>()
   for number in 0..pager.page_count() { found.push(pager.read_page(number, page => page[0])) }
   found
 }
 
 // Fills page 1 with the mark, and stops the commit once its journal is saved.
-fn leave_journal(mark: u8) {
+pub fn leave_journal(mark: u8) {
   var pager = open_pager("db", :write)
   pager.change_page(1, (edit page) => page.fill(mark))
   Disk.resize.answer_next(:failed(:full))
@@ -82,7 +80,7 @@ const max_steps = 16
 
 // Tries each way of stopping `add_and_mark`, at each step. Returns the disk that's left, and
 // whether the commit had been confirmed.
-fn interrupted_commit(numbers: [Size], mark: u8) -> (FakeDisk, Bool) {
+pub fn interrupted_commit(numbers: [Size], mark: u8) -> (FakeDisk, Bool) {
   steps = each(0..=max_steps)
   Disk.snapshot_at = steps
   add_and_mark(numbers, mark)
@@ -128,30 +126,6 @@ test "a writer that's stopped while it finishes a journal keeps that, and all of
   }
 }
 
-test "a journal is finished over a copy from any moment exactly if its other pages are the same" {
-  grow_and_mark(1)
-  grow_and_mark(1)
-  changed: List<List<Size>> = [[], [1], [0, 1], [2, 3]]
-  (stopped, _) = interrupted_commit(each(changed), 2)
-  backup = copy stopped.files["db/pages"]
-  leave_journal(7)
-  (own, leftover) = (copy Fs.files["db/pages"], copy Fs.files["db/journal"])
-  later_marks = marks()
-
-  Fs.files["db/pages"] = backup
-  if [0, 2, 3, 4].all(number => page_of(backup, number) == page_of(own, number)) {
-    open_pager("db", :write).commit()
-    expect marks() == later_marks
-  } else {
-    expect open_pager("db", :write) fails Damaged { .. }
-    expect Fs.files["db/pages"] == backup and Fs.files["db/journal"] == leftover
-  }
-}
-
-fn page_of(file: [u8], number: Int) -> [u8]? {
-  file.slice(number * page_size, (number + 1) * page_size)
-}
-
 test "a damaged page is reported" {
   grow_and_mark(1)
   offset = each(0, page_size - 1)
@@ -169,41 +143,11 @@ test "a file that's cut short is reported" {
   expect pager.read_page(1, page => page[0]) fails Damaged { what: "page 1 is missing" }
 }
 
-test "a damaged journal is reported, and not taken for a change that never happened" {
-  grow_and_mark(1)
-  leave_journal(7)
-  expect marks() == [1, 7]
-  Fs.files["db/journal"][100] ^= 1
-  expect marks() fails Damaged { what: "the journal has a wrong checksum" }
-}
-
 test "a damaged manifest is reported" {
   grow_and_mark(1)
   offset = each(2 * page_size..Fs.files["db/pages"].size)
   Fs.files["db/pages"][offset] ^= 1
   expect marks() fails Damaged { what: "the file of pages doesn't end with a sound manifest" }
-}
-
-test "an older copy of a page is reported beside a journal, which isn't finished over it" {
-  grow_and_mark(1)
-  older = copy Fs.files["db/pages"][..page_size]
-  grow_and_mark(2)
-  leave_journal(7)
-  Fs.files["db/pages"][..page_size].copy_from(older)
-  expect open_pager("db", each(Access.all)) fails Damaged {
-    what: "the journal was saved for other pages than these",
-  }
-}
-
-test "a damaged page beside a journal stops a writer, and only the readers that need it" {
-  grow_and_mark(1)
-  leave_journal(7)
-  Fs.files["db/pages"][0] ^= 1
-  expect open_pager("db", :write) fails Damaged { what: "page 0 has a wrong checksum" }
-  expect marks() fails Damaged { what: "page 0 has a wrong checksum" }
-
-  var reader = open_pager("db", :read)
-  expect reader.read_page(1, page => page[0]) == 7
 }
 
 test "an older manifest is reported by a page that has changed since" {
@@ -213,129 +157,4 @@ test "an older manifest is reported by a page that has changed since" {
   open_pager("db", :write).commit()
   Fs.files["db/pages"][2 * page_size..].copy_from(older)
   expect marks() fails Damaged { what: "page 1 isn't the copy that the manifest lists" }
-}
-
-test "an older manifest doesn't stop a journal that fits the pages from being finished" {
-  grow_and_mark(1)
-  older = copy Fs.files["db/pages"][2 * page_size..]
-  var pager = open_pager("db", :write)
-  pager.change_page(0, (edit page) => page.fill(2))
-  pager.commit()
-  leave_journal(7)
-  Fs.files["db/pages"][2 * page_size..].copy_from(older)
-  open_pager("db", :write).commit()
-  expect marks() == [2, 7]
-}
-
-test "an old journal that's put back doesn't undo a later change" {
-  grow_and_mark(1)
-  leave_journal(7)
-  older = copy Fs.files["db/journal"]
-  grow_and_mark(2)
-  Fs.files["db/journal"] = older
-  expect open_pager("db", each(:read, :write)) fails Damaged {
-    what: "the journal is older than the pages",
-  }
-}
-
-test "a file that's cut short is reported beside a journal too" {
-  grow_and_mark(1)
-  leave_journal(7)
-  size = each(0, 2 * page_size - 1)
-  Fs.files["db/pages"].truncate(size)
-  expect open_pager("db", :write) fails Damaged { what: "the file of pages is cut short" }
-}
-
-test "a writer whose folder is replaced doesn't undo a change that was confirmed in the new one" {
-  grow_and_mark(1)
-  backup = copy Fs.files["db/pages"]
-  var slow = open_pager("db", :write)
-  for number in 0..2 { slow.change_page(number, (edit page) => page.fill(2)) }
-
-  io.remove_tree("db")
-  Fs.write_file("db/pages", backup)
-  grow_and_mark(3)
-
-  expect slow.commit() fails io.Error { .. }
-  expect marks() == [3, 3, 3, 3]
-}
-
-type Replacement = folder | renamed_file | overwritten_file
-
-test "however its pages are replaced, a writer fails and leaves the new ones alone" {
-  grow_and_mark(1)
-  backup = copy Fs.files["db/pages"]
-  grow_and_mark(2)
-  var slow = open_pager("db", :write)
-  slow.change_page(0, (edit page) => page.fill(3))
-
-  Fs.write_file("backup/pages", backup)
-  match each(Replacement.all) {
-    :folder => {
-      io.rename("db", "old")
-      io.rename("backup", "db")
-    }
-    :renamed_file => io.rename("backup/pages", "db/pages")
-    :overwritten_file => Fs.files["db/pages"] = backup
-  }
-
-  expect slow.commit() fails io.Error { reason: :changed, .. }
-  expect io.list_names("db") == ["pages"] and Fs.files["db/pages"] == backup
-}
-
-type Millis = Int where 100 <= it <= 1000
-
-// Someone who runs one command after another.
-data Planner { starts_at: Millis, turn: Millis }
-type Planners = List<Planner> where it.size <= 4
-
-fn pause(ms: Int) { expect tasks.sleep(Duration.from_ms(ms)) is :woke }
-
-fn Planner.keep_working(self, access: Access) {
-  pause(@starts_at)
-  for _ in 0..20 {
-    _pager = open_pager("db", access)
-    pause(@turn)
-  }
-}
-
-// Returns how many milliseconds a newcomer waits for its turn.
-fn wait_among(others: [Planner], others_access: Access, access: Access, arrives_at: Millis) -> Int {
-  sim.set_max_delay(0ms)
-  (_, waited) = tasks.all(
-    () => tasks.map(others, other => other.keep_working(others_access)),
-    () => {
-      pause(arrives_at)
-      start = Clock.monotonic()
-      _ = open_pager("db", access)
-      Clock.monotonic() - start
-    },
-  )
-
-  waited.ms()
-}
-
-test "two readers that keep overlapping don't keep a writer out" {
-  grow_and_mark(1)
-  readers = [100, 600].map(starts_at => Planner { starts_at, turn: 1000 })
-  expect wait_among(readers, :read, :write, arrives_at: 800) < 1000
-}
-
-// A waiter tries a lock at least this often.
-const retry_ms = 64
-
-test "a writer only waits for the readers that came before it, and a reader for none" (
-  readers: Planners,
-  arrives_at: Millis,
-) {
-  grow_and_mark(1)
-  access = each(Access.all)
-  longest = readers.map(reader => Int(reader.turn)).max() else 0
-  allowed = if access is :read { 0 } else { longest + retry_ms }
-  expect wait_among(readers, :read, access, arrives_at) <= allowed
-}
-
-test "a writer that keeps coming back keeps nobody out" (writer: Planner, arrives_at: Millis) {
-  grow_and_mark(1)
-  expect wait_among([writer], :write, each(Access.all), arrives_at) <= writer.turn + retry_ms
 }
