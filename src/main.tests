@@ -16,6 +16,9 @@ fn with_store(scene: fn()) {
   })
 }
 
+// Runs a command that only prepares the store, and has to succeed.
+fn set_up(arguments: Str, input: Str = "") { expect run_command(arguments, input).exit_code == 0 }
+
 fn printed(stdout: Str, exit_code: Int = 0) -> CommandResult { CommandResult { exit_code, stdout } }
 
 fn failed(exit_code: Int, message: Str) -> CommandResult {
@@ -52,7 +55,7 @@ test "a backward constraint moves only what it has to" with scenarios {
 
 test "a loop is refused and shown, and nothing is written" with scenarios {
   with_store(() => {
-    for pair in ["a c", "c e"] { expect run_command("db link {pair}").exit_code == 0 }
+    for pair in ["a c", "c e"] { set_up("db link {pair}") }
     before = read_file_bytes("db/pages")
     for command in ["link", "why"] {
       expect run_command("db {command} e a")
@@ -68,7 +71,7 @@ test "a loop is refused and shown, and nothing is written" with scenarios {
 
 test "a movement forces another by constraints, and not just by coming first" with scenarios {
   with_store(() => {
-    for pair in ["a c", "c e"] { expect run_command("db link {pair}").exit_code == 0 }
+    for pair in ["a c", "c e"] { set_up("db link {pair}") }
     expect run_command("db forces a e") == printed("yes: a -> c -> e\n")
     for pair in ["a b", "e a", "a a"] {
       expect run_command("db forces {pair}") == printed("no\n", 1)
@@ -112,13 +115,13 @@ test "a planner puts the express ahead of the freight, until a link undoes it" w
 test "a trade that would break a constraint is refused, until that's taken back" with scenarios {
   with_store(() => {
     plan = "link a -> c\nlink b -> e\nlink a -> b\nlink a -> e\nlink d -> e"
-    expect run_command("db load", input: plan).exit_code == 0
+    set_up("db load", input: plan)
     for (first, second) in [("a", "b"), ("a", "c"), ("a", "e"), ("b", "e"), ("d", "e")] {
       before = pages_file()
       expect run_command("db prefer e a")
         == printed("refused: trading e and a would break {first} -> {second}\n", 1)
       expect pages_file() == before
-      expect run_command("db unlink {first} {second}").exit_code == 0
+      set_up("db unlink {first} {second}")
     }
 
     expect run_command("db prefer e a") == printed("moved from 5 to 1: e\nmoved from 1 to 5: a\n")
@@ -141,7 +144,7 @@ test "a preference that's already met, or is a mistake, writes nothing" with sce
 
 test "unlink takes back one constraint, and says whether it's still forced" with scenarios {
   with_store(() => {
-    for pair in ["a c", "a e", "c e"] { expect run_command("db link {pair}").exit_code == 0 }
+    for pair in ["a c", "a e", "c e"] { set_up("db link {pair}") }
     expect run_command("db unlink a e") == printed("removed: a -> e\nstill forced: a -> c -> e\n")
     expect run_command("db unlink a e") == printed("not there: a -> e\nstill forced: a -> c -> e\n")
     expect run_command("db unlink c e") == printed("removed: c -> e\n")
@@ -154,9 +157,7 @@ test "unlink takes back one constraint, and says whether it's still forced" with
 test "a constraint that was taken back refuses and moves nothing, and can be entered again"
     with scenarios {
   with_store(() => {
-    for command in ["link a c", "link a e", "unlink a c", "unlink a e"] {
-      expect run_command("db {command}").exit_code == 0
-    }
+    for command in ["link a c", "link a e", "unlink a c", "unlink a e"] { set_up("db {command}") }
 
     expect run_command("db link e a")
       == printed("added: e -> a\nmoved from 5 to 1: e\nmoved from 1 to 5: a\n")
@@ -168,7 +169,7 @@ test "a constraint that was taken back refuses and moves nothing, and can be ent
 
 test "remove takes a movement's constraints with it, and bridges nothing" with scenarios {
   with_store(() => {
-    expect run_command("db load", input: junction_plan).exit_code == 0
+    set_up("db load", input: junction_plan)
     links = "removed: a -> c\nremoved: d -> c\nremoved: c -> b\nremoved: c -> e\n"
     expect run_command("db remove c c b")
       == printed("{links}removed from 3: c\nnot there: c\nremoved: d -> b\nremoved from 4: b\n")
@@ -180,7 +181,7 @@ test "remove takes a movement's constraints with it, and bridges nothing" with s
 
 test "a removed name is unknown, until it's added as a new movement" with scenarios {
   with_store(() => {
-    for command in ["link a e", "remove e"] { expect run_command("db {command}").exit_code == 0 }
+    for command in ["link a e", "remove e"] { set_up("db {command}") }
     for command in ["position e", "links e", "link a e", "link e a", "forces a e", "why e a"] {
       expect run_command("db {command}") == failed(2, "there's no movement named \"e\"")
     }
@@ -194,7 +195,7 @@ test "a removed name is unknown, until it's added as a new movement" with scenar
 test "a gap stays empty when movements cross it, and scan's bounds are positions" with scenarios {
   with_store(() => {
     expect run_command("db remove b c") == printed("removed from 2: b\nremoved from 3: c\n")
-    expect run_command("db link e a").exit_code == 0
+    set_up("db link e a")
     expect run_command("db scan") == printed("1 e\n4 d\n5 a\n")
     expect run_command("db scan --from 2 --to 4") == printed("4 d\n")
     expect run_command("db scan --from 2 --to 3") == printed("")
@@ -203,7 +204,7 @@ test "a gap stays empty when movements cross it, and scan's bounds are positions
 
 test "taking back what isn't there writes nothing" with scenarios {
   with_store(() => {
-    expect run_command("db link a b").exit_code == 0
+    set_up("db link a b")
     before = pages_file()
     expect run_command("db remove x") == printed("not there: x\n")
     for (first, second) in [("b", "a"), ("a", "a"), ("a", "x"), ("x", "a")] {
@@ -258,7 +259,7 @@ test "load applies removals in order, and counts what's added and removed in bot
 
 test "a strict load saves an overtaking only if every link is accepted" with scenarios {
   with_store(() => {
-    for pair in ["a b", "c d"] { expect run_command("db link {pair}").exit_code == 0 }
+    for pair in ["a b", "c d"] { set_up("db link {pair}") }
     before = pages_file()
     plan = "unlink a -> b\nlink b -> a\nlink d -> c\n"
     reply = """
@@ -267,7 +268,7 @@ test "a strict load saves an overtaking only if every link is accepted" with sce
       nothing was saved; refused 2
       """
     expect run_command("db load --strict", input: "{plan}link e -> e") == printed("{reply}\n", 1)
-    expect pages_file() == before and read_file_bytes("db/journal") is none
+    expect pages_file() == before and not has_journal()
 
     swapped = "0 movements, 2 constraints"
     expect run_command("db load --strict", input: "remove x\nunlink c -> d\n{plan}")
@@ -452,7 +453,7 @@ test "links and export list constraints by position, and write nothing" with sce
   with_store(() => {
     expect run_command("db links c") == printed("")
     expect run_command("db links x") == failed(2, "there's no movement named \"x\"")
-    expect run_command("db load", input: junction_plan).exit_code == 0
+    set_up("db load", input: junction_plan)
     stop_in_first_write("db link a e")
     before = pages_file()
 
@@ -477,7 +478,7 @@ test "a wrong request exits with 2" with scenarios {
 
 test "with any page damaged, check says so, and scan does too or is right" with scenarios {
   with_store(() => {
-    expect run_command("db link d b").exit_code == 0
+    set_up("db link d b")
     expect run_command("db check") == printed("ok: 5 movements, 1 constraint\n")
     sound = run_command("db scan")
 
@@ -496,11 +497,17 @@ fn pages_file() -> List<u8> {
   read_file_bytes("db/pages") else panic("init makes this file")
 }
 
+fn journal_file() -> List<u8>? { read_file_bytes("db/journal") }
+
+fn has_journal() -> Bool { journal_file() is not none }
+
+fn store_files() -> (List<u8>, List<u8>?) { (pages_file(), journal_file()) }
+
 test "an older copy of a page is reported, and lets no loop in" with scenarios {
   with_store(() => {
-    expect run_command("db link a e").exit_code == 0
+    set_up("db link a e")
     older = pages_file()
-    expect run_command("db link d b").exit_code == 0
+    set_up("db link d b")
 
     // These are the pages that the second link changed.
     page = each(0, 4, 5, 6)
@@ -524,13 +531,7 @@ test "a file that's cut short is damage, even if it's empty, and init doesn't hi
     whole = pages_file()
     cut = whole[..each(0, 1, page_size, whole.size - whole.size % page_size, whole.size - 1)]
     write_file("db/pages", cut)
-    for command in ["scan", "check", "add f", "init"] {
-      result = run_command("db {command}")
-      expect result.exit_code == 3 and result.stdout == ""
-      expect result.stderr.starts_with("order: the store is damaged: ")
-    }
-
-    expect pages_file() == cut
+    expect_left_alone()
   })
 }
 
@@ -574,7 +575,7 @@ test "two commands at once act as if one ran after the other" (
 
 test "whatever fails, a renumbering is all there or not there at all" with scenarios {
   with_store(() => {
-    expect run_command("db load", input: "link a -> c\nlink d -> e").exit_code == 0
+    set_up("db load", input: "link a -> c\nlink d -> e")
     check_all_or_nothing("db link e a", reads: ["db scan", "db check"])
   })
 }
@@ -587,7 +588,7 @@ test "whatever fails, a load that adds pages is all there or not there at all" w
 test "whatever fails, a removal is all there or not there at all" with scenarios {
   set_time_limit(120s)
   with_store(() => {
-    expect run_command("db load", input: junction_plan).exit_code == 0
+    set_up("db load", input: junction_plan)
     check_all_or_nothing(
       each("db unlink a c", "db remove c b", "db load --strict"),
       input: "unlink a -> c\nremove b\nlink c -> a",
@@ -600,17 +601,24 @@ test "whatever fails, a trade is all there or not there at all" with scenarios {
   with_store(() => check_all_or_nothing("db prefer d b", reads: ["db scan", "db check"]))
 }
 
-// Fails the command later each time, until its journal is saved and it has written half of a page.
-fn stop_in_first_write(arguments: Str) {
-  before = pages_file()
+// Has the disk fail the command a step later each time, until it gets far enough. Returns how that
+// run ended.
+fn fail_until(is_far_enough: fn() -> Bool, arguments: Str, input: Str = "") -> CommandResult {
   var steps = 0
-  while before.starts_with(pages_file()) {
+  loop {
     main_host().edit_disk((edit disk) => disk.failing_changes = [steps])
-    expect run_command(arguments).exit_code == 3
+    result = run_command(arguments, input)
+    expect result.exit_code == 3 and result.stdout == ""
+    if is_far_enough() { return result }
     steps += 1
   }
+}
 
-  expect read_file_bytes("db/journal") is not none
+// Leaves the command's journal saved, and half of a page written.
+fn stop_in_first_write(arguments: Str) {
+  before = pages_file()
+  _ = fail_until(() => not before.starts_with(pages_file()), arguments)
+  expect has_journal()
 }
 
 test "whatever fails, a change on top of a leftover journal is all there or not at all"
@@ -630,7 +638,7 @@ test "repeating an interrupted prefer finishes the trade, and doesn't undo it" w
   with_store(() => {
     stop_in_first_write("db prefer d b")
     expect run_command("db prefer d b") == printed("already ahead: d\n")
-    expect read_file_bytes("db/journal") is none
+    expect not has_journal()
     power_loss()
     expect run_command("db scan") == printed("1 a\n2 d\n3 c\n4 b\n5 e\n")
   })
@@ -639,7 +647,7 @@ test "repeating an interrupted prefer finishes the trade, and doesn't undo it" w
 // Makes a command's change, and returns a copy of its journal.
 fn journal_of(arguments: Str) -> List<u8> {
   stop_in_first_write(arguments)
-  saved = read_file_bytes("db/journal") else panic("the command has saved it")
+  saved = journal_file() else panic("the command has saved it")
   expect run_command("db init") == CommandResult {}
   saved
 }
@@ -651,7 +659,7 @@ test "an older journal is reported even after a kill has cut the manifest off" w
   with_store(() => {
     older = journal_of("db link a e")
     later = each("db link d b", "db prefer d b", "db unlink a e", "db remove c")
-    expect run_command(later).exit_code == 0
+    set_up(later)
     write_file("db/pages", without_manifest(pages_file()))
     write_file("db/journal", older)
     expect run_command("db forces d b")
@@ -662,7 +670,7 @@ test "an older journal is reported even after a kill has cut the manifest off" w
 test "the journal of one trade is reported as older than the next" with scenarios {
   with_store(() => {
     older = journal_of("db prefer d b")
-    expect run_command("db prefer b d").exit_code == 0
+    set_up("db prefer b d")
     write_file("db/pages", without_manifest(pages_file()))
     write_file("db/journal", older)
     expect run_command("db scan")
@@ -672,9 +680,9 @@ test "the journal of one trade is reported as older than the next" with scenario
 
 test "a backup that's put beside a crash's journal isn't overwritten" with scenarios {
   with_store(() => {
-    expect run_command("db link a b").exit_code == 0
+    set_up("db link a b")
     backup = pages_file()
-    expect run_command("db add f").exit_code == 0
+    set_up("db add f")
     stop_in_first_write("db link a c")
     write_file("db/pages", backup)
     expect run_command("db init").exit_code == 3 and pages_file() == backup
@@ -708,7 +716,7 @@ test "pages and a journal from any two times keep every change, or are reported"
     // A crash leaves a journal beside the pages from just before it, so that isn't damage.
     expect checked.exit_code == 3 and journal_time != pages_time + 1
     expect recovery.exit_code == 3 and pages_file() == pages
-    expect read_file_bytes("db/journal") == journals[journal_time]
+    expect journal_file() == journals[journal_time]
   })
 }
 
@@ -768,11 +776,21 @@ fn rename(from: Path, to: Path) {
   })
 }
 
-// Puts the folder `backup` in the store's place, without taking its lock.
-fn restore(keeps_old: Bool) {
-  rename("db", "old")
-  rename("backup", "db")
-  if not keeps_old { scenarios.remove_file("old/pages") }
+type Replacement = pages | folder | deleted_folder | folder_with_same_pages
+
+// Puts the folder `backup`, or just its pages, in the store's place, without taking its lock.
+fn restore(how: Replacement) {
+  if how is not :pages {
+    rename("db", "old")
+    rename("backup", "db")
+  }
+
+  match how {
+    :pages => rename("backup/pages", "db/pages")
+    :folder => {}
+    :deleted_folder => scenarios.remove_file("old/pages")
+    :folder_with_same_pages => rename("old/pages", "db/pages")
+  }
 }
 
 // Runs a command that has to wait for a slow question, and calls `meanwhile` as it does.
@@ -790,9 +808,9 @@ test "a writer that waits through a restore doesn't answer from the old pages" w
   with_store(() => {
     backup = pages_file()
     write_file("backup/pages", backup)
-    for command in ["link a b", "remove c"] { expect run_command("db {command}").exit_code == 0 }
+    for command in ["link a b", "remove c"] { set_up("db {command}") }
     command = each("db link a b", "db link b a", "db remove c")
-    result = run_after_wait(command, "", () => restore(keeps_old: true))
+    result = run_after_wait(command, "", () => restore(:folder))
     expect result.stdout == "" and result.exit_code == 3 and pages_file() == backup
   })
 }
@@ -810,14 +828,14 @@ test "a store that's restored at any step of a command is sound, and keeps its o
       write_file("backup/{name}", read_file_bytes("db/{name}") else panic("both are there"))
     }
 
-    expect run_command("db link a c").exit_code == 0
-    (keeps_old, step) = (each(true, false), each(1..=max_steps))
+    set_up("db link a c")
+    (how, step) = (each(Replacement.folder, :deleted_folder), each(1..=max_steps))
     (_, later) = sim.pause_at_file_operation(
       step,
       1m,
       () => run_command("db link d b"),
       _ => {
-        restore(keeps_old)
+        restore(how)
         run_command("db link c e")
       },
     )
@@ -841,25 +859,14 @@ test "on a full disk, a change fails with 3 and questions are still answered" wi
   })
 }
 
-// Fails the command later each time, until its journal is saved, and returns how that run ended.
-fn fail_after_journal(arguments: Str, input: Str) -> CommandResult {
-  var steps = 0
-  loop {
-    main_host().edit_disk((edit disk) => disk.failing_changes = [steps])
-    result = run_command(arguments, input)
-    expect result.exit_code == 3 and result.stdout == ""
-    if read_file_bytes("db/journal") is not none { return result }
-    steps += 1
-  }
-}
-
 const run_again = "; the change may not have been saved, so run it again\n"
 const look_first = "; the change may have been saved, so look before you repeat it\n"
 
 test "a failed load that links and unlinks says to look before repeating it" with scenarios {
   with_store(() => {
-    expect run_command("db link a b").exit_code == 0
-    expect fail_after_journal("db load", "link b -> a\nunlink a -> b").stderr.ends_with(look_first)
+    set_up("db link a b")
+    expect fail_until(has_journal, "db load", "link b -> a\nunlink a -> b").stderr
+      .ends_with(look_first)
     expect run_command("db links a") == printed("")
   })
 }
@@ -903,7 +910,7 @@ test "a repeat is advised for all but a mixed load, and gives the same store as 
 ) with scenarios {
   set_time_limit(120s)
   with_store(() => {
-    expect run_command("db link a b").exit_code == 0
+    set_up("db link a b")
     for request in requests {
       before = pages_file()
       _ = run_command(request.arguments(), request.input())
@@ -911,7 +918,7 @@ test "a repeat is advised for all but a mixed load, and gives the same store as 
       once = (run_command("db scan"), run_command("db export"))
 
       write_file("db/pages", before)
-      advice = fail_after_journal(request.arguments(), request.input()).stderr
+      advice = fail_until(has_journal, request.arguments(), request.input()).stderr
       next = if advice.ends_with(run_again) { request.arguments() } else { "db init" }
       expect run_command(next, request.input()).exit_code <= 1
       expect (run_command("db scan"), run_command("db export")) == once
@@ -924,31 +931,17 @@ test "a repeat is advised for all but a mixed load, and gives the same store as 
   })
 }
 
-type Replacement = pages | folder | deleted_folder | folder_with_same_pages
-
-fn replace_store(how: Replacement) {
-  match how {
-    :pages => rename("backup/pages", "db/pages")
-    :folder => restore(keeps_old: true)
-    :deleted_folder => restore(keeps_old: false)
-    :folder_with_same_pages => {
-      restore(keeps_old: true)
-      rename("old/pages", "db/pages")
-    }
-  }
-}
-
 test "any writer whose store is replaced as it waits exits with 3, and answers and saves nothing" (
   request: Request,
 ) with scenarios {
   set_time_limit(120s)
   with_store(() => {
     write_file("backup/pages", pages_file())
-    expect run_command("db link a b").exit_code == 0
+    set_up("db link a b")
     how = each(Replacement.all)
     var restored = store_files()
     result = run_after_wait(request.arguments(), request.input(), () => {
-      replace_store(how)
+      restore(how)
       restored = store_files()
     })
 
@@ -969,7 +962,7 @@ test "a change isn't confirmed if its store is replaced at any step before it's 
       () => run_command("db link a b"),
       _ => {
         (pages, leftover) = store_files()
-        restore(keeps_old: true)
+        restore(:folder)
         pages != backup and leftover is none
       },
     )
@@ -1000,7 +993,7 @@ const was_refused = "the command was refused and nothing was saved, but its outp
 
 test "a refused command whose output is lost doesn't say that it was done" with scenarios {
   with_store(() => {
-    expect run_command("db link a b").exit_code == 0
+    set_up("db link a b")
     command = each("db load --strict", "db link b a", "db prefer b a")
     expect run_with_full_output(command, "add f\nlink b -> a") == lost_output(was_refused)
     expect run_with_full_output("db load", "add f\nlink b -> a") == lost_output(was_partly_saved)
@@ -1010,7 +1003,7 @@ test "a refused command whose output is lost doesn't say that it was done" with 
 test "any writer whose output is lost says what became of its change" (request: Request)
     with scenarios {
   with_store(() => {
-    expect run_command("db link a b").exit_code == 0
+    set_up("db link a b")
     before = pages_file()
     usual = run_command(request.arguments(), request.input())
     if usual.exit_code == 2 { return }  // A mistake has no output to lose.
@@ -1042,10 +1035,10 @@ const format_1_journal: [u8] = embed "format_1/journal"
 
 test "a store in format 1 is read as it is, and upgraded by the first writer" with scenarios {
   with_store(() => {
-    has_journal = each(false, true)
+    is_interrupted = each(false, true)
     write_file("db/pages", format_1_pages)
-    if has_journal { write_file("db/journal", format_1_journal) }
-    order = if has_journal { "1 a\n2 d\n3 c\n4 b\n5 e\n" } else { "1 a\n2 b\n3 c\n4 d\n5 e\n" }
+    if is_interrupted { write_file("db/journal", format_1_journal) }
+    order = if is_interrupted { "1 a\n2 d\n3 c\n4 b\n5 e\n" } else { "1 a\n2 b\n3 c\n4 d\n5 e\n" }
     expect run_command("db scan") == printed(order) and pages_file() == format_1_pages
 
     expect run_command("db init") == CommandResult {}
@@ -1073,12 +1066,10 @@ test "whatever fails, a change that upgrades format 1 is all there or not at all
   })
 }
 
-fn store_files() -> (List<u8>, List<u8>?) { (pages_file(), read_file_bytes("db/journal")) }
-
 // Questions and changes alike report damage, and touch neither file.
 fn expect_left_alone() {
   before = store_files()
-  for command in ["init", "add g", "link a e", "position a", "check"] {
+  for command in ["init", "add g", "link a e", "position a", "scan", "check"] {
     result = run_command("db {command}")
     expect result.exit_code == 3 and result.stdout == ""
     expect result.stderr.starts_with("order: the store is damaged: ")
@@ -1089,7 +1080,7 @@ fn expect_left_alone() {
 test "a backup in format 1 isn't overwritten by a journal from after its upgrade" with scenarios {
   with_store(() => {
     write_file("db/pages", format_1_pages)
-    expect run_command("db add f").exit_code == 0
+    set_up("db add f")
     stop_in_first_write("db link a c")
     write_file("db/pages", format_1_pages)
     expect_left_alone()
@@ -1110,10 +1101,10 @@ test "a backup in format 1 isn't overwritten by a later journal in format 1" wit
 test "pages that were copied after a kill in mid-commit aren't overwritten by a later journal"
     with scenarios {
   with_store(() => {
-    expect run_command("db link a e").exit_code == 0
+    set_up("db link a e")
     stop_in_first_write("db link a b")
     backup = pages_file()
-    expect run_command("db add f").exit_code == 0
+    set_up("db add f")
     stop_in_first_write("db link a c")
     write_file("db/pages", backup)
     expect_left_alone()
