@@ -6,9 +6,10 @@ import server/scenarios {
   run_command, set_disk_fault, start_command, write_file,
 }
 import ./format/page { page_size }
+import ./scenes/replies { junction_plan }
 
 // Runs a test's commands on a machine whose store, db, has the movements a to e in that order.
-fn with_store(scene: fn()) {
+pub fn with_store(scene: fn()) {
   scenarios.run(main, autostart: false, () => {
     expect run_command("db init") == CommandResult {}
     expect run_command("db add a b c d e") == printed("1 a\n2 b\n3 c\n4 d\n5 e\n")
@@ -17,463 +18,16 @@ fn with_store(scene: fn()) {
 }
 
 // Runs a command that only prepares the store, and has to succeed.
-fn set_up(arguments: Str, input: Str = "") { expect run_command(arguments, input).exit_code == 0 }
+pub fn set_up(arguments: Str, input: Str = "") {
+  expect run_command(arguments, input).exit_code == 0
+}
 
-fn printed(stdout: Str, exit_code: Int = 0) -> CommandResult { CommandResult { exit_code, stdout } }
+pub fn printed(stdout: Str, exit_code: Int = 0) -> CommandResult {
+  CommandResult { exit_code, stdout }
+}
 
-fn failed(exit_code: Int, message: Str) -> CommandResult {
+pub fn failed(exit_code: Int, message: Str) -> CommandResult {
   CommandResult { exit_code, stderr: "order: {message}\n" }
-}
-
-test "a new movement goes last, and repeating add or init changes nothing" with scenarios {
-  with_store(() => {
-    expect run_command("db add f b f") == printed("6 f\n2 b\n6 f\n")
-    expect run_command("db init") == CommandResult {}
-    expect run_command("db scan") == printed("1 a\n2 b\n3 c\n4 d\n5 e\n6 f\n")
-    expect run_command("db position f") == printed("6 f\n")
-  })
-}
-
-test "scan lists a stretch" with scenarios {
-  with_store(() => {
-    expect run_command("db scan --from 2 --to 3") == printed("2 b\n3 c\n")
-    expect run_command("db scan --from 5 --to {Int.max_value()}") == printed("5 e\n")
-    expect run_command("db scan --from {Int.max_value()}") == printed("")
-    expect run_command("db scan --from 0").exit_code == 2
-  })
-}
-
-test "a backward constraint moves only what it has to" with scenarios {
-  with_store(() => {
-    expect run_command("db link a e") == printed("added: a -> e\n")
-    expect run_command("db link d b")
-      == printed("added: d -> b\nmoved from 4 to 2: d\nmoved from 2 to 4: b\n")
-    expect run_command("db link d b") == printed("already there: d -> b\n")
-    expect run_command("db scan") == printed("1 a\n2 d\n3 c\n4 b\n5 e\n")
-  })
-}
-
-test "a loop is refused and shown, and nothing is written" with scenarios {
-  with_store(() => {
-    for pair in ["a c", "c e"] { set_up("db link {pair}") }
-    before = read_file_bytes("db/pages")
-    for command in ["link", "why"] {
-      expect run_command("db {command} e a")
-        == printed("refused: e -> a would close the loop e -> a -> c -> e\n", 1)
-      expect run_command("db {command} b b")
-        == printed("refused: b -> b would close the loop b -> b\n", 1)
-    }
-
-    expect run_command("db why e b") == printed("allowed: e -> b closes no loop\n")
-    expect read_file_bytes("db/pages") == before
-  })
-}
-
-test "a movement forces another by constraints, and not just by coming first" with scenarios {
-  with_store(() => {
-    for pair in ["a c", "c e"] { set_up("db link {pair}") }
-    expect run_command("db forces a e") == printed("yes: a -> c -> e\n")
-    for pair in ["a b", "e a", "a a"] {
-      expect run_command("db forces {pair}") == printed("no\n", 1)
-    }
-  })
-}
-
-test "a planner puts the express ahead of the freight, until a link undoes it" with scenarios {
-  with_store(() => {
-    expect run_command("plan init") == CommandResult {}
-    timetable = """
-      add shunt
-      add freight
-      add local
-      add parcels
-      add express
-      add night mail
-      link shunt -> freight
-      link shunt -> local
-      link shunt -> express
-      link freight -> night mail
-      link express -> night mail
-      remove parcels
-      """
-    expect run_command("plan load", input: timetable)
-      == printed("removed 1 movement, 0 constraints\nadded 6 movements, 5 constraints; refused 0\n")
-    expect run_command("plan prefer express freight")
-      == printed("moved from 5 to 2: express\nmoved from 2 to 5: freight\n")
-    expect run_command("plan prefer express freight") == printed("already ahead: express\n")
-    expect run_command("plan prefer parcels local")
-      == failed(2, "there's no movement named \"parcels\"")
-    expect run_command("plan scan")
-      == printed("1 shunt\n2 express\n3 local\n5 freight\n6 night mail\n")
-
-    moves = "moved from 5 to 2: freight\nmoved from 2 to 5: express\n"
-    expect run_command("plan link freight express") == printed("added: freight -> express\n{moves}")
-    expect run_command("plan check") == printed("ok: 5 movements, 6 constraints\n")
-  })
-}
-
-test "a trade that would break a constraint is refused, until that's taken back" with scenarios {
-  with_store(() => {
-    plan = "link a -> c\nlink b -> e\nlink a -> b\nlink a -> e\nlink d -> e"
-    set_up("db load", input: plan)
-    for (first, second) in [("a", "b"), ("a", "c"), ("a", "e"), ("b", "e"), ("d", "e")] {
-      before = pages_file()
-      expect run_command("db prefer e a")
-        == printed("refused: trading e and a would break {first} -> {second}\n", 1)
-      expect pages_file() == before
-      set_up("db unlink {first} {second}")
-    }
-
-    expect run_command("db prefer e a") == printed("moved from 5 to 1: e\nmoved from 1 to 5: a\n")
-  })
-}
-
-test "a preference that's already met, or is a mistake, writes nothing" with scenarios {
-  with_store(() => {
-    before = pages_file()
-    expect run_command("db prefer a e") == printed("already ahead: a\n")
-    expect run_command("db prefer c c") == failed(2, "\"c\" can't be put ahead of itself")
-    for pair in ["x a", "a x", "x x"] {
-      expect run_command("db prefer {pair}") == failed(2, "there's no movement named \"x\"")
-    }
-
-    expect run_command("db load", input: "prefer e -> a").exit_code == 2
-    expect pages_file() == before
-  })
-}
-
-test "unlink takes back one constraint, and says whether it's still forced" with scenarios {
-  with_store(() => {
-    for pair in ["a c", "a e", "c e"] { set_up("db link {pair}") }
-    expect run_command("db unlink a e") == printed("removed: a -> e\nstill forced: a -> c -> e\n")
-    expect run_command("db unlink a e") == printed("not there: a -> e\nstill forced: a -> c -> e\n")
-    expect run_command("db unlink c e") == printed("removed: c -> e\n")
-    expect run_command("db forces a e") == printed("no\n", 1)
-    expect run_command("db links e") == printed("")
-    expect run_command("db check") == printed("ok: 5 movements, 1 constraint\n")
-  })
-}
-
-test "a constraint that was taken back refuses and moves nothing, and can be entered again"
-    with scenarios {
-  with_store(() => {
-    for command in ["link a c", "link a e", "unlink a c", "unlink a e"] { set_up("db {command}") }
-
-    expect run_command("db link e a")
-      == printed("added: e -> a\nmoved from 5 to 1: e\nmoved from 1 to 5: a\n")
-    expect run_command("db link a c")
-      == printed("added: a -> c\nmoved from 5 to 3: a\nmoved from 3 to 5: c\n")
-    expect run_command("db check") == printed("ok: 5 movements, 2 constraints\n")
-  })
-}
-
-test "remove takes a movement's constraints with it, and bridges nothing" with scenarios {
-  with_store(() => {
-    set_up("db load", input: junction_plan)
-    links = "removed: a -> c\nremoved: d -> c\nremoved: c -> b\nremoved: c -> e\n"
-    expect run_command("db remove c c b")
-      == printed("{links}removed from 3: c\nnot there: c\nremoved: d -> b\nremoved from 4: b\n")
-    expect run_command("db forces a e") == printed("no\n", 1)
-    expect run_command("db export") == printed("add a\nadd d\nadd e\n")
-    expect run_command("db check") == printed("ok: 3 movements, 0 constraints\n")
-  })
-}
-
-test "a removed name is unknown, until it's added as a new movement" with scenarios {
-  with_store(() => {
-    for command in ["link a e", "remove e"] { set_up("db {command}") }
-    for command in ["position e", "links e", "link a e", "link e a", "forces a e", "why e a"] {
-      expect run_command("db {command}") == failed(2, "there's no movement named \"e\"")
-    }
-
-    expect run_command("db unlink a e") == printed("not there: a -> e\n")
-    expect run_command("db add e e") == printed("6 e\n6 e\n")
-    expect run_command("db links e") == printed("")
-  })
-}
-
-test "a gap stays empty when movements cross it, and scan's bounds are positions" with scenarios {
-  with_store(() => {
-    expect run_command("db remove b c") == printed("removed from 2: b\nremoved from 3: c\n")
-    set_up("db link e a")
-    expect run_command("db scan") == printed("1 e\n4 d\n5 a\n")
-    expect run_command("db scan --from 2 --to 4") == printed("4 d\n")
-    expect run_command("db scan --from 2 --to 3") == printed("")
-  })
-}
-
-test "taking back what isn't there writes nothing" with scenarios {
-  with_store(() => {
-    set_up("db link a b")
-    before = pages_file()
-    expect run_command("db remove x") == printed("not there: x\n")
-    for (first, second) in [("b", "a"), ("a", "a"), ("a", "x"), ("x", "a")] {
-      expect run_command("db unlink {first} {second}")
-        == printed("not there: {first} -> {second}\n")
-    }
-
-    expect pages_file() == before
-  })
-}
-
-test "load reports refusals, and saves the rest" with scenarios {
-  with_store(() => {
-    plan = "# Friday\nadd IC 7\nlink IC 7 -> e\nlink e -> IC 7\nlink b -> a\n"
-    refusal = "refused: e -> IC 7 would close the loop e -> IC 7 -> e\n"
-    expect run_command("db load", input: plan)
-      == printed("{refusal}added 1 movement, 2 constraints; refused 1\n", 1)
-    expect run_command("db load", input: plan)
-      == printed("{refusal}added 0 movements, 0 constraints; refused 1\n", 1)
-    expect run_command("db scan") == printed("1 b\n2 a\n3 c\n4 d\n5 IC 7\n6 e\n")
-  })
-}
-
-test "load applies removals in order, and counts what's added and removed in both lines"
-    with scenarios {
-  with_store(() => {
-    plan = """
-      add f
-      link a -> f
-      unlink f -> a
-      link f -> a
-      remove x
-      unlink a -> f
-      link f -> a
-      remove f
-      """
-    reply = """
-      not there: f -> a
-      refused: f -> a would close the loop f -> a -> f
-      not there: x
-      removed 1 movement, 2 constraints
-      added 1 movement, 2 constraints; refused 1
-      """
-    expect run_command("db load", input: plan) == printed("{reply}\n", 1)
-    expect run_command("db scan") == printed("2 b\n3 c\n4 d\n5 e\n6 a\n")
-
-    nothing = "0 movements, 0 constraints"
-    expect run_command("db load", input: "unlink a -> f")
-      == printed("not there: a -> f\nremoved {nothing}\nadded {nothing}; refused 0\n")
-  })
-}
-
-test "a strict load saves an overtaking only if every link is accepted" with scenarios {
-  with_store(() => {
-    for pair in ["a b", "c d"] { set_up("db link {pair}") }
-    before = pages_file()
-    plan = "unlink a -> b\nlink b -> a\nlink d -> c\n"
-    reply = """
-      refused: d -> c would close the loop d -> c -> d
-      refused: e -> e would close the loop e -> e
-      nothing was saved; refused 2
-      """
-    expect run_command("db load --strict", input: "{plan}link e -> e") == printed("{reply}\n", 1)
-    expect pages_file() == before and not has_journal()
-
-    swapped = "0 movements, 2 constraints"
-    expect run_command("db load --strict", input: "remove x\nunlink c -> d\n{plan}")
-      == printed("not there: x\nremoved {swapped}\nadded {swapped}; refused 0\n")
-    expect run_command("db scan") == printed("1 b\n2 a\n3 d\n4 c\n5 e\n")
-  })
-}
-
-test "a planner corrects a timetable, and exports what's left" with scenarios {
-  with_store(() => {
-    expect run_command("plan init") == CommandResult {}
-    timetable = """
-      add freight
-      add local
-      add express
-      add night mail
-      add shunt
-      add parcels
-      link local -> shunt
-      link freight -> local
-      link local -> express
-      link freight -> express
-      link express -> night mail
-      link shunt -> parcels
-      link freight -> parcels
-      """
-    expect run_command("plan load", input: timetable)
-      == printed("added 6 movements, 7 constraints; refused 0\n")
-
-    overtaking = """
-      unlink freight -> express
-      remove parcels
-      link express -> freight
-      remove ghost
-      add relief
-      """
-    refusal = """
-      refused: express -> freight would close the loop express -> freight -> local -> express
-      not there: ghost
-      nothing was saved; refused 1
-      """
-    expect run_command("plan load --strict", input: overtaking) == printed("{refusal}\n", 1)
-    expect run_command("plan unlink freight express")
-      == printed("removed: freight -> express\nstill forced: freight -> local -> express\n")
-
-    removals = """
-      removed: freight -> local
-      removed: local -> express
-      removed: local -> shunt
-      removed from 2: local
-      not there: ghost
-      removed: shunt -> parcels
-      removed from 5: shunt
-      """
-    expect run_command("plan remove local ghost shunt") == printed("{removals}\n")
-
-    correction = """
-      remove parcels
-      unlink freight -> local
-      add local
-      link freight -> local
-      link express -> local
-      link night mail -> freight
-      """
-    summary = """
-      not there: freight -> local
-      removed 1 movement, 1 constraint
-      added 1 movement, 3 constraints; refused 0
-      """
-    expect run_command("plan load", input: correction) == printed("{summary}\n")
-    expect run_command("plan scan --from 2") == printed("3 night mail\n4 freight\n7 local\n")
-
-    exported = """
-      add express
-      add night mail
-      add freight
-      add local
-      link express -> night mail
-      link express -> local
-      link night mail -> freight
-      link freight -> local
-      """
-    expect run_command("plan export") == printed("{exported}\n")
-  })
-}
-
-test "a planner links a junction's departures and then its arrivals" with scenarios {
-  with_store(() => {
-    expect run_command("plan init") == CommandResult {}
-    timetable = """
-      add junction
-      add in1
-      add in2
-      add in3
-      add out1
-      add out2
-      add out3
-      link junction -> out1
-      link junction -> out2
-      link junction -> out3
-      link in1 -> junction
-      link in2 -> junction
-      link in3 -> junction
-      add late
-      link late -> junction
-      """
-    expect run_command("plan load", input: timetable)
-      == printed("added 8 movements, 7 constraints; refused 0\n")
-    expect run_command("plan scan")
-      == printed("1 in1\n2 in2\n3 in3\n4 late\n5 junction\n6 out1\n7 out2\n8 out3\n")
-
-    reply = """
-      refused: out1 -> junction would close the loop out1 -> junction -> out1
-      removed 0 movements, 1 constraint
-      added 0 movements, 0 constraints; refused 1
-      """
-    expect run_command("plan load", input: "link out1 -> junction\nunlink junction -> out1\n")
-      == printed("{reply}\n", 1)
-    expect run_command("plan link in1 junction") == printed("already there: in1 -> junction\n")
-
-    refusal = "refused: out2 -> in1 would close the loop out2 -> in1 -> junction -> out2\n"
-    expect run_command("plan load --strict", input: "add relief\nlink out2 -> in1\n")
-      == printed("{refusal}nothing was saved; refused 1\n", 1)
-    expect run_command("plan remove relief") == printed("not there: relief\n")
-
-    arrivals = "in1 -> junction\nin2 -> junction\nin3 -> junction\nlate -> junction\n"
-    expect run_command("plan links junction")
-      == printed("{arrivals}junction -> out2\njunction -> out3\n")
-  })
-}
-
-const line_forms = "`add NAME`, `link FIRST -> SECOND`, `unlink FIRST -> SECOND` or `remove NAME`"
-
-test "a planner loads a file from Windows, and uses names with a # or a dash" with scenarios {
-  with_store(() => {
-    expect run_command("plan init") == CommandResult {}
-    timetable = """
-      # Friday
-      add freight
-      add local
-
-      add express
-      add relief # 2
-      link express -> freight
-      link freight -> local
-      link local -> relief # 2
-      link freight -> relief # 2
-      """
-    expect run_command("plan load", input: "\u{feff}{timetable.replace("\n", "\r\n")}")
-      == printed("added 4 movements, 4 constraints; refused 0\n")
-    expect run_command("plan load", input: "add shunt\nlink shunt express\n")
-      == failed(2, "line 2: expected {line_forms}; nothing was saved")
-    expect run_command("plan add -- -parcels freight shunt")
-      == printed("5 -parcels\n2 freight\n6 shunt\n")
-
-    expect run_command("plan forces express 'relief # 2'")
-      == printed("yes: express -> freight -> relief # 2\n")
-    shown = "local -> express -> freight -> local"
-    expect run_command("plan why local express")
-      == printed("refused: local -> express would close the loop {shown}\n", 1)
-    expect run_command("plan prefer shunt freight")
-      == printed("refused: trading shunt and freight would break freight -> local\n", 1)
-  })
-}
-
-test "load saves nothing if a line has a mistake" with scenarios {
-  with_store(() => {
-    expect run_command("db load", input: "add f\nlink b -> a\nlink a -> x")
-      == failed(2, "line 3: there's no movement named \"x\"; nothing was saved")
-    expect run_command("db load", input: "remove b\nlink a -> b")
-      == failed(2, "line 2: there's no movement named \"b\"; nothing was saved")
-    expect run_command("db load", input: "add f\nlink a b")
-      == failed(2, "line 2: expected {line_forms}; nothing was saved")
-    expect run_command("db check") == printed("ok: 5 movements, 0 constraints\n")
-  })
-}
-
-// The links are entered in neither listing order nor its reverse, and the order ends as a d c b e.
-const junction_plan = "link d -> b\nlink c -> b\nlink a -> c\nlink c -> e\nlink d -> c\n"
-
-test "links and export list constraints by position, and write nothing" with scenarios {
-  with_store(() => {
-    expect run_command("db links c") == printed("")
-    expect run_command("db links x") == failed(2, "there's no movement named \"x\"")
-    set_up("db load", input: junction_plan)
-    stop_in_first_write("db link a e")
-    before = pages_file()
-
-    expect run_command("db links c") == printed("a -> c\nd -> c\nc -> b\nc -> e\n")
-    adds = "add a\nadd d\nadd c\nadd b\nadd e\n"
-    links = "link a -> c\nlink a -> e\nlink d -> c\nlink d -> b\nlink c -> b\nlink c -> e\n"
-    expect run_command("db export") == printed(adds + links)
-    expect pages_file() == before
-  })
-}
-
-test "a wrong request exits with 2" with scenarios {
-  with_store(() => {
-    expect run_command("db position x") == failed(2, "there's no movement named \"x\"")
-    expect run_command("db link a x") == failed(2, "there's no movement named \"x\"")
-    expect run_command("other scan") == failed(2, "other isn't a store")
-    expect run_command("other add a") == failed(2, "other isn't a store")
-    expect run_command("db add 'x->y'").exit_code == 2
-    expect run_command("--help").stdout.contains("usage")
-  })
 }
 
 test "with any page damaged, check says so, and scan does too or is right" with scenarios {
@@ -493,13 +47,13 @@ test "with any page damaged, check says so, and scan does too or is right" with 
   })
 }
 
-fn pages_file() -> List<u8> {
+pub fn pages_file() -> List<u8> {
   read_file_bytes("db/pages") else panic("init makes this file")
 }
 
 fn journal_file() -> List<u8>? { read_file_bytes("db/journal") }
 
-fn has_journal() -> Bool { journal_file() is not none }
+pub fn has_journal() -> Bool { journal_file() is not none }
 
 fn store_files() -> (List<u8>, List<u8>?) { (pages_file(), journal_file()) }
 
@@ -615,7 +169,7 @@ fn fail_until(is_far_enough: fn() -> Bool, arguments: Str, input: Str = "") -> C
 }
 
 // Leaves the command's journal saved, and half of a page written.
-fn stop_in_first_write(arguments: Str) {
+pub fn stop_in_first_write(arguments: Str) {
   before = pages_file()
   _ = fail_until(() => not before.starts_with(pages_file()), arguments)
   expect has_journal()
