@@ -1,12 +1,12 @@
 // These tests run the real main on a simulated machine.
 import sim
-import tasks
 import server/scenarios {
-  CommandResult, check_all_or_nothing, check_concurrent, main_host, power_loss, read_file_bytes,
-  run_command, set_disk_fault, start_command, write_file,
+  CommandResult, check_all_or_nothing, main_host, read_file_bytes, run_command, start_command,
+  write_file,
 }
 import ./format/page { page_size }
-import ./scenes/replies { junction_plan }
+import ./scenes/crashes { stop_in_first_write }
+import ./scenes/requests { Request }
 
 // Runs a test's commands on a machine whose store, db, has the movements a to e in that order.
 pub fn with_store(scene: fn()) {
@@ -89,115 +89,6 @@ test "a file that's cut short is damage, even if it's empty, and init doesn't hi
   })
 }
 
-test "a reader that goes away ends the tool with 141" with scenarios {
-  with_store(() => {
-    process = start_command("db scan")
-    process.close_output()
-    expect process.wait_for_exit(1m) == 141
-  })
-}
-
-// Every command that writes, and one that reads.
-table Concurrent | arguments: Str {
-  init           | "db init"
-  add_x          | "db add x"
-  add_y          | "db add y"
-  link           | "db link d b"
-  opposite_link  | "db link b d"
-  prefer         | "db prefer d b"
-  unlink         | "db unlink d b"
-  remove         | "db remove b d"
-  load           | "db load"
-  scan           | "db scan"
-}
-
-test "two commands at once act as if one ran after the other" (
-  first: Concurrent,
-  second: Concurrent,
-) with scenarios {
-  plan = "add z\nlink z -> b\nlink b -> d\n"
-  with_store(
-    () => check_concurrent(
-      first.arguments,
-      second.arguments,
-      reads: ["db scan", "db check"],
-      first_input: plan,
-      second_input: plan,
-    )
-  )
-}
-
-test "whatever fails, a renumbering is all there or not there at all" with scenarios {
-  with_store(() => {
-    set_up("db load", input: "link a -> c\nlink d -> e")
-    check_all_or_nothing("db link e a", reads: ["db scan", "db check"])
-  })
-}
-
-test "whatever fails, a load that adds pages is all there or not there at all" with scenarios {
-  plan = "add f\nlink f -> a\nlink e -> b"
-  with_store(() => check_all_or_nothing("db load", input: plan, reads: ["db scan", "db check"]))
-}
-
-test "whatever fails, a removal is all there or not there at all" with scenarios {
-  set_time_limit(120s)
-  with_store(() => {
-    set_up("db load", input: junction_plan)
-    check_all_or_nothing(
-      each("db unlink a c", "db remove c b", "db load --strict"),
-      input: "unlink a -> c\nremove b\nlink c -> a",
-      reads: ["db scan", "db export", "db check"],
-    )
-  })
-}
-
-test "whatever fails, a trade is all there or not there at all" with scenarios {
-  with_store(() => check_all_or_nothing("db prefer d b", reads: ["db scan", "db check"]))
-}
-
-// Has the disk fail the command a step later each time, until it gets far enough. Returns how that
-// run ended.
-fn fail_until(is_far_enough: fn() -> Bool, arguments: Str, input: Str = "") -> CommandResult {
-  var steps = 0
-  loop {
-    main_host().edit_disk((edit disk) => disk.failing_changes = [steps])
-    result = run_command(arguments, input)
-    expect result.exit_code == 3 and result.stdout == ""
-    if is_far_enough() { return result }
-    steps += 1
-  }
-}
-
-// Leaves the command's journal saved, and half of a page written.
-pub fn stop_in_first_write(arguments: Str) {
-  before = pages_file()
-  _ = fail_until(() => not before.starts_with(pages_file()), arguments)
-  expect has_journal()
-}
-
-test "whatever fails, a change on top of a leftover journal is all there or not at all"
-    with scenarios {
-  set_time_limit(120s)
-  with_store(() => {
-    stop_in_first_write("db link d b")
-    expect run_command("db scan") == printed("1 a\n2 d\n3 c\n4 b\n5 e\n")
-
-    // The first of these changes the same pages as the journal, and the second only some of them.
-    command = each("db link e d", "db add f")
-    check_all_or_nothing(command, reads: ["db scan", "db check", "db forces d b"])
-  })
-}
-
-test "repeating an interrupted prefer finishes the trade, and doesn't undo it" with scenarios {
-  with_store(() => {
-    stop_in_first_write("db prefer d b")
-    expect run_command("db prefer d b") == printed("already ahead: d\n")
-    expect not has_journal()
-    power_loss()
-    expect run_command("db scan") == printed("1 a\n2 d\n3 c\n4 b\n5 e\n")
-  })
-}
-
 // Makes a command's change, and returns a copy of its journal.
 fn journal_of(arguments: Str) -> List<u8> {
   stop_in_first_write(arguments)
@@ -271,56 +162,6 @@ test "pages and a journal from any two times keep every change, or are reported"
     expect checked.exit_code == 3 and journal_time != pages_time + 1
     expect recovery.exit_code == 3 and pages_file() == pages
     expect journal_file() == journals[journal_time]
-  })
-}
-
-test "whatever fails, init makes a whole store or none" with scenarios {
-  with_store(() => check_all_or_nothing("new init", reads: ["new check"]))
-}
-
-test "when three planners race to close a loop, what's confirmed is kept" with scenarios {
-  pairs = ["e c", "c a", "a e"]
-  with_store(() => {
-    results = simulate(() => tasks.map(pairs, pair => run_command("db link {pair}")))
-
-    // This builds on whatever the failure left behind.
-    expect run_command("db add f") == printed("6 f\n")
-    power_loss()
-
-    expect run_command("db check").stdout.starts_with("ok: 6 movements")
-    expect results.count(result => result.exit_code == 0) <= 2
-    for index, pair in pairs {
-      if results[index].exit_code == 0 { expect run_command("db forces {pair}").exit_code == 0 }
-    }
-  })
-}
-
-test "when a train is cancelled as two planners link it, none of its constraints is left"
-    with scenarios {
-  with_store(() => {
-    changes = ["db link e c", "db remove c", "db link c a"]
-    results = simulate(() => tasks.map(changes, change => run_command(change)))
-
-    repeated = run_command("db remove c")
-    expect repeated.exit_code == 0
-    if results[1].exit_code == 0 { expect repeated == printed("not there: c\n") }
-    power_loss()
-    expect run_command("db check") == printed("ok: 4 movements, 0 constraints\n")
-  })
-}
-
-test "when two planners prefer a train as a third links it, the constraint holds" with scenarios {
-  with_store(() => {
-    changes = ["db prefer e a", "db link c e", "db prefer e b"]
-    results = simulate(() => tasks.map(changes, change => run_command(change)))
-
-    expect run_command("db add f") == printed("6 f\n")
-    power_loss()
-    expect run_command("db check").stdout.starts_with("ok: 6 movements")
-    expect run_command("db position d") == printed("4 d\n")
-    if results[1].exit_code == 0 {
-      expect run_command("db forces c e") == printed("yes: c -> e\n")
-    }
   })
 }
 
@@ -404,87 +245,6 @@ test "a store that's restored at any step of a command is sound, and keeps its o
   })
 }
 
-test "on a full disk, a change fails with 3 and questions are still answered" with scenarios {
-  with_store(() => {
-    set_disk_fault(:full)
-    result = run_command("db link e a")
-    expect result.exit_code == 3 and result.stdout == "" and result.stderr.contains("run it again")
-    expect run_command("db position e") == printed("5 e\n")
-  })
-}
-
-const run_again = "; the change may not have been saved, so run it again\n"
-const look_first = "; the change may have been saved, so look before you repeat it\n"
-
-test "a failed load that links and unlinks says to look before repeating it" with scenarios {
-  with_store(() => {
-    set_up("db link a b")
-    expect fail_until(has_journal, "db load", "link b -> a\nunlink a -> b").stderr
-      .ends_with(look_first)
-    expect run_command("db links a") == printed("")
-  })
-}
-
-// With so few, the lines of a load often name the same one. The store starts without x.
-type Train = a | b | c | x
-type Change = add(Train) | link(Train, Train) | unlink(Train, Train) | remove(Train)
-type Changes = List<Change> where it.size <= 5
-type Request = init | single(Change) | prefer(Train, Train) | load(Changes) | strict_load(Changes)
-
-fn Change.words(self, between: Str) -> Text {
-  match self {
-    :add(train) => "add {train.name}"
-    :link(first, second) => "link {first.name}{between}{second.name}"
-    :unlink(first, second) => "unlink {first.name}{between}{second.name}"
-    :remove(train) => "remove {train.name}"
-  }
-}
-
-fn Request.arguments(self) -> Text {
-  match self {
-    :init => "db init"
-    :single(change) => "db {change.words(" ")}"
-    :prefer(first, second) => "db prefer {first.name} {second.name}"
-    :load(_) => "db load"
-    :strict_load(_) => "db load --strict"
-  }
-}
-
-fn Request.lines(self) -> [Change] {
-  match self {
-    :load(changes) | :strict_load(changes) => changes
-    :init | :single(_) | :prefer(_, _) => []
-  }
-}
-
-fn Request.input(self) -> Text { @lines().map(change => change.words(" -> ")).join("\n") }
-
-test "a repeat is advised for all but a mixed load, and gives the same store as one run" (
-  requests: [Request; 4],
-) with scenarios {
-  set_time_limit(120s)
-  with_store(() => {
-    set_up("db link a b")
-    for request in requests {
-      before = pages_file()
-      _ = run_command(request.arguments(), request.input())
-      if pages_file() == before { continue }
-      once = (run_command("db scan"), run_command("db export"))
-
-      write_file("db/pages", before)
-      advice = fail_until(has_journal, request.arguments(), request.input()).stderr
-      next = if advice.ends_with(run_again) { request.arguments() } else { "db init" }
-      expect run_command(next, request.input()).exit_code <= 1
-      expect (run_command("db scan"), run_command("db export")) == once
-
-      additions = request.lines().count(change => change is :add(_) | :link(_, _))
-      expect advice.ends_with(
-        if 0 < additions < request.lines().size { look_first } else { run_again }
-      )
-    }
-  })
-}
-
 test "any writer whose store is replaced as it waits exits with 3, and answers and saves nothing" (
   request: Request,
 ) with scenarios {
@@ -526,59 +286,6 @@ test "a change isn't confirmed if its store is replaced at any step before it's 
       expect (result.exit_code, result.stdout)
         == if is_stored { (0, "added: a -> b\n") } else { (3, "") }
     }
-  })
-}
-
-fn run_with_full_output(arguments: Str, input: Str = "") -> CommandResult {
-  Stdout.flush.answer_next(:failed(:full))
-  CommandResult { ..run_command(arguments, input), stdout: "" }
-}
-
-fn lost_output(message: Str) -> CommandResult {
-  failed(3, "{message}: \"standard output\": the disk is full")
-}
-
-const was_done = "the command was done, but its output is incomplete"
-
-const was_partly_saved =
-  "some links were refused and the rest was saved, but the output is incomplete"
-
-const was_refused = "the command was refused and nothing was saved, but its output is incomplete"
-
-test "a refused command whose output is lost doesn't say that it was done" with scenarios {
-  with_store(() => {
-    set_up("db link a b")
-    command = each("db load --strict", "db link b a", "db prefer b a")
-    expect run_with_full_output(command, "add f\nlink b -> a") == lost_output(was_refused)
-    expect run_with_full_output("db load", "add f\nlink b -> a") == lost_output(was_partly_saved)
-  })
-}
-
-test "any writer whose output is lost says what became of its change" (request: Request)
-    with scenarios {
-  with_store(() => {
-    set_up("db link a b")
-    before = pages_file()
-    usual = run_command(request.arguments(), request.input())
-    if usual.exit_code == 2 { return }  // A mistake has no output to lose.
-    after = pages_file()
-
-    write_file("db/pages", before)
-    result = run_with_full_output(request.arguments(), request.input())
-    if usual.exit_code == 0 {
-      expect result == lost_output(was_done) and pages_file() == after
-    } else if request is :load(_) {
-      expect result == lost_output(was_partly_saved) and pages_file() == after
-    } else {
-      expect result == lost_output(was_refused) and pages_file() == before
-    }
-  })
-}
-
-test "a question whose output is lost was done, whatever its answer" with scenarios {
-  with_store(() => {
-    question = each("db scan", "db forces b a", "db why a a")
-    expect run_with_full_output(question) == lost_output(was_done)
   })
 }
 

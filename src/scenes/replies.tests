@@ -1,6 +1,7 @@
 // What each single command answers, and how it exits.
 import server/scenarios { CommandResult, read_file_bytes, run_command }
-import ../main { failed, pages_file, printed, set_up, stop_in_first_write, with_store }
+import ../main { failed, pages_file, printed, set_up, with_store }
+import ./crashes { stop_in_first_write }
 
 test "a new movement goes last, and repeating add or init changes nothing" with scenarios {
   with_store(() => {
