@@ -15,6 +15,9 @@ pub fn set_up(arguments: Str, input: Str = "") {
   expect run_command(arguments, input).exit_code == 0
 }
 
+// The links are entered in neither listing order nor its reverse, and the order ends as a d c b e.
+pub const junction_plan = "link d -> b\nlink c -> b\nlink a -> c\nlink c -> e\nlink d -> c\n"
+
 pub fn printed(stdout: Str, exit_code: Int = 0) -> CommandResult {
   CommandResult { exit_code, stdout }
 }

@@ -3,8 +3,7 @@ import server/scenarios {
   CommandResult, check_all_or_nothing, main_host, power_loss, run_command, set_disk_fault,
   write_file,
 }
-import ../main { has_journal, pages_file, printed, set_up, with_store }
-import ./replies { junction_plan }
+import ../main { has_journal, junction_plan, pages_file, printed, set_up, with_store }
 import ./requests { Request }
 
 test "whatever fails, init makes a whole store or none" with scenarios {

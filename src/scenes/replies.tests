@@ -1,6 +1,6 @@
 // What each single command answers, and how it exits.
 import server/scenarios { CommandResult, read_file_bytes, run_command }
-import ../main { failed, pages_file, printed, set_up, with_store }
+import ../main { failed, junction_plan, pages_file, printed, set_up, with_store }
 import ./crashes { stop_in_first_write }
 
 test "a new movement goes last, and repeating add or init changes nothing" with scenarios {
@@ -111,9 +111,6 @@ test "a constraint that was taken back refuses and moves nothing, and can be ent
     expect run_command("db check") == printed("ok: 5 movements, 2 constraints\n")
   })
 }
-
-// The links are entered in neither listing order nor its reverse, and the order ends as a d c b e.
-pub const junction_plan = "link d -> b\nlink c -> b\nlink a -> c\nlink c -> e\nlink d -> c\n"
 
 test "remove takes a movement's constraints with it, and bridges nothing" with scenarios {
   with_store(() => {
