@@ -1,7 +1,6 @@
 #!/usr/bin/env python3
 """Loads links around a busy junction into the built program, which mustn't take long."""
-import os
-import subprocess
+from program import load_new, scan
 
 COUNT = 100_000
 
@@ -9,28 +8,16 @@ COUNT = 100_000
 MAX_SECONDS = 10
 
 
-def order(*arguments, lines=()):
-    limited = ["sh", "-c", f'ulimit -t {MAX_SECONDS}; exec "$@"', "sh", os.environ["PROGRAM"]]
-    result = subprocess.run(
-        [*limited, *arguments], input="\n".join(lines), text=True, capture_output=True
-    )
-    assert result.returncode == 0, (arguments, result.returncode, result.stderr)
-    return result.stdout
-
-
-def load_and_scan(store, movements, links):
-    order(store, "init")
-    lines = [f"add {name}" for name in movements]
-    lines += [f"link {first} -> {second}" for first, second in links]
-    order(store, "load", lines=lines)
-    return [row.split(" ")[1] for row in order(store, "scan").splitlines()]
+def check(store, movements, links, expected):
+    load_new(store, movements, links, MAX_SECONDS)
+    assert scan(store, MAX_SECONDS) == expected
 
 
 def check_both_ways(store, movements, links, expected):
     """In the mirror image, the junction's long list is its arrivals, and it moves to the start."""
-    assert load_and_scan(store, movements, links) == expected
+    check(store, movements, links, expected)
     mirrored = [(second, first) for first, second in links]
-    assert load_and_scan(f"{store}_mirrored", movements[::-1], mirrored) == expected[::-1]
+    check(f"{store}_mirrored", movements[::-1], mirrored, expected[::-1])
 
 
 def names(prefix):

@@ -5,27 +5,21 @@ import shutil
 import subprocess
 import time
 
-PROGRAM = os.environ["PROGRAM"]
+from program import PROGRAM, load_new, order
+
 COUNT = 20_000
-
-
-def order(*arguments, text=""):
-    return subprocess.run(
-        [PROGRAM, *arguments], input=text, text=True, stdout=subprocess.PIPE, check=True
-    ).stdout
 
 
 def state(store):
     return order(store, "check"), order(store, "scan")
 
 
-order("old", "init")
-order("old", "load", text="".join(f"add a{at}\n" for at in range(COUNT)))
+load_new("old", [f"a{at}" for at in range(COUNT)])
 
 # This change doubles the store, and moves every movement.
-change = "".join(f"add b{at}\nlink b{at} -> a{at}\n" for at in range(COUNT))
+change = [line for at in range(COUNT) for line in (f"add b{at}", f"link b{at} -> a{at}")]
 shutil.copytree("old", "new")
-order("new", "load", text=change)
+order("new", "load", lines=change)
 old, new = state("old"), state("new")
 
 for delay_ms in range(20):
@@ -33,7 +27,7 @@ for delay_ms in range(20):
     process = subprocess.Popen(
         [PROGRAM, "db", "load"], stdin=subprocess.PIPE, stdout=subprocess.DEVNULL, text=True
     )
-    process.stdin.write(change)
+    process.stdin.write("\n".join(change))
     process.stdin.close()
 
     # A second file appears when the commit begins.
@@ -44,6 +38,6 @@ for delay_ms in range(20):
 
     is_committed = process.wait() == 0 or os.path.exists("db/journal")
     assert state("db") in ([new] if is_committed else [old, new])
-    order("db", "load", text=change)
+    order("db", "load", lines=change)
     assert state("db") == new and os.listdir("db") == ["pages"]
     shutil.rmtree("db")

@@ -1,27 +1,18 @@
 #!/usr/bin/env python3
 """Runs large timetables, and the worst case for renumbering, through the built program."""
-import os
 import pathlib
 import random
-import subprocess
+
+from program import load_new, order, scan, scan_rows
 
 
-def order(*arguments, lines=(), exit_code=0):
-    result = subprocess.run(
-        [os.environ["PROGRAM"], *arguments], input="\n".join(lines), text=True, capture_output=True
-    )
-    assert result.returncode == exit_code, (arguments, result.returncode, result.stderr)
-    return result.stdout
+def load_and_verify(store, numbers, pairs):
+    """The movements are given by number, and are named m0, m1 and so on."""
+    movements = [f"m{number}" for number in numbers]
+    links = [(f"m{first}", f"m{second}") for first, second in pairs]
+    load_new(store, movements, links)
 
-
-def load_and_verify(store, movements, links):
-    order(store, "init")
-    lines = [f"add m{movement}" for movement in movements]
-    lines += [f"link m{first} -> m{second}" for first, second in links]
-    order(store, "load", lines=lines)
-
-    rows = [row.split(" m") for row in order(store, "scan").splitlines()]
-    positions = {int(movement): int(position) for position, movement in rows}
+    positions = {name: position for position, name in scan_rows(store)}
     assert sorted(positions) == sorted(movements)
     assert list(positions.values()) == list(range(1, len(movements) + 1))
     assert all(positions[first] < positions[second] for first, second in links)
@@ -47,10 +38,6 @@ def reversed_chain(count):
     for command in ["link", "why"]:
         refusal = order("chain", command, "m0", last, exit_code=1)
         assert refusal == f"refused: m0 -> {last} would close the loop m0 -> {chain}\n"
-
-
-def scan(store):
-    return [row.split(" ")[1] for row in order(store, "scan").splitlines()]
 
 
 def distance(successors, start, goal):
