@@ -7,6 +7,7 @@ import ./pager
 import ./records { Records }
 import ./renumber { Moves }
 import ./search { answers_agree_with }
+import ./shortcut { neighbors_up_to }
 
 pub data Constraint { first: Name, second: Name }
 
@@ -281,7 +282,10 @@ fn decide(edit records: Records, link: Link) -> Decision {
   }
 
   proof model.links_point_forward(stored)
-  decision = ordering.decide(link, (at, direction, goal) => records.neighbors(at, direction, goal))
+  decision = ordering.decide(
+    link,
+    (at, direction, goal) => neighbors_up_to(edit records, at, direction, goal),
+  )
   prove if records.reads_agree() and stored.is_sound() { answers_agree_with(stored.links()) }
   proof if decision is :accept(moves) { model.accepted_moves_make_room(stored, link, moves) }
   decision
@@ -301,7 +305,7 @@ fn find_chain(edit records: Records, link: Link) -> List<Position>? {
   found = ordering.forcing_chain(
     first,
     second,
-    (at, direction, goal) => records.neighbors(at, direction, goal),
+    (at, direction, goal) => neighbors_up_to(edit records, at, direction, goal),
   )
   prove if records.reads_agree() and stored.is_sound() { answers_agree_with(stored.links()) }
   found

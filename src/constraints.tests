@@ -253,30 +253,3 @@ test "the store agrees with a plain list when its records and lists cross pages"
   expect_same_links(edit store, accepted)
   for known in accepted { expect add(edit store, known) is :already_there }
 }
-
-test "a busy movement's neighbors up to any goal are those in its whole list, in that order" (
-  seed: u32,
-) {
-  set_time_limit(120s)
-  var rng = random.new(seed), store = recovery.open_records("db", :create)
-  (count, middle) = (241, 121)
-  var ids = List.filled_by(count, index => store.add_movement("m{index}"))
-  junction = ids.remove(middle - 1)
-  rng.shuffle(edit ids)
-  for id in ids {
-    (first, second) = if Int(id) < Int(junction) { (id, junction) } else { (junction, id) }
-    if rng.below(4) > 0 { store.add_link(first, second) }
-    if rng.below(6) == 0 { _ = store.remove_link(first, second) }
-    if rng.below(6) == 0 { store.remove_movement(Int(id) + 1) }
-  }
-
-  for direction in graph.Direction.all {
-    whole = store.neighbors(middle, direction)
-    for distance in 1..=6 {
-      goal = if direction is :forward { middle + distance } else { middle - distance }
-      near = whole.filter(position => (position - middle).abs() <= distance)
-      found = store.neighbors(middle, direction, goal)
-      expect found == near or (found == whole and distance > 1)
-    }
-  }
-}

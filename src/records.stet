@@ -32,9 +32,6 @@ const link_words = 4
 // No id is this large, since an area holds at most 2^53 words.
 const removed_mark = 1 << 55
 
-// `neighbors` takes this many steps along a list for each that it spends on trying a shorter way.
-const steps_per_probe = 8
-
 // A link, as seen from one of its ends. One that was removed has no neighbor.
 data Step { neighbor: Id?, next: LinkNumber }
 
@@ -410,142 +407,72 @@ pub fn Records.find_link(edit self, first: Id, second: Id) -> LinkNumber? {
   none
 }
 
-// Returns the positions of the movements that are linked to the one at this position, newest link
-// first. Those that are past `goal` may be left out.
-pub fn Records.neighbors(
-  edit self,
-  position: Position,
-  direction: Direction,
-  goal: Position? = none,
-) -> List<Position> {
+// Returns the positions of all the movements that are linked to the one at this position, newest
+// link first.
+pub fn Records.neighbors(edit self, position: Position, direction: Direction) -> List<Position> {
   spec stored = (old self).model()
   claim @has_only_read_since(old self)
   claim if succeeds and @reads_agree() and stored.is_sound() {
     1 <= position <= stored.movement_count()
-      and search.lists_neighbors(stored.links(), position, direction, goal, result)
+      and search.lists_neighbors(stored.links(), position, direction, none, result)
   }
 
   id = @movement_at(position)
-  var found = List<Position>(), link = @newest_link(id, direction), walked = 0
+  var walk = @start_walk(id, direction)
   spec at_start = self
-  while link != no_link {
+  while not walk.is_finished() {
     invariant @has_only_read_since(at_start)
-    invariant if @reads_agree() and stored.is_sound() {
-      link <= stored.link_count() and (link == no_link or stored.source(link, direction) == Int(id))
-    }
+    invariant if @reads_agree() and stored.is_sound() { walk.is_along(stored, Int(id), direction) }
 
-    invariant if @reads_agree() and stored.is_sound() {
-      every other: Position {
-        found.has(other) == any done in link + 1..=stored.link_count() {
-          stored.is_stored(done)
-            and stored.source(done, direction) == Int(id)
-            and stored.position(stored.target(done, direction)) == other
-        }
+    @advance(edit walk)
+  }
+
+  proof model.steps_lead_to_neighbors(stored, position, direction)
+  walk.found
+}
+
+// A walk along one movement's list. `found` has the positions of the neighbors so far.
+pub type Walk { direction: Direction, next: LinkNumber, pub readonly found: List<Position> }
+
+pub fn Walk.is_finished(self) -> Bool { @next == no_link }
+
+pub spec fn Walk.is_along(self, stored: Model, id: Int, direction: Direction) -> Bool {
+  @direction == direction
+    and @next <= stored.link_count()
+    and (@next == no_link or stored.source(@next, direction) == id)
+    and every other: Position {
+      @found.has(other) == any done in @next + 1..=stored.link_count() {
+        stored.is_stored(done)
+          and stored.source(done, direction) == id
+          and stored.position(stored.target(done, direction)) == other
       }
     }
-
-    // A busy junction's list can be far longer than all those on the way to the goal. Their lengths
-    // aren't stored, so each time that this walk doubles, a little more is spent on finding out.
-    walked += 1
-    if goal is some(end) and walked >= steps_per_probe and walked.is_power_of_two() {
-      near = @near_neighbors(position, direction, end, max_steps: walked / steps_per_probe)
-      if near is some(positions) { return positions }
-    }
-
-    step = @follow(link, direction)
-    if step.neighbor is some(neighbor) { found.push(@position_of(neighbor)) }
-    link = step.next
-  }
-
-  proof model.steps_lead_to_neighbors(stored, position, direction)
-  found
 }
 
-// Finds the neighbors up to `goal` without walking this movement's whole list. Returns none if that
-// could take more than `max_steps`.
-fn Records.near_neighbors(
-  edit self,
-  position: Position,
-  direction: Direction,
-  goal: Position,
-  max_steps: Int,
-) -> List<Position>? {
-  spec stored = (old self).model()
-  claim @has_only_read_since(old self)
-  claim if succeeds and @reads_agree() and stored.is_sound() and result is some(found) {
-    search.lists_neighbors(stored.links(), position, direction, goal, found)
-  }
-
-  proof model.links_point_forward(stored)  // So no neighbor is on the side away from the goal.
-  proof model.steps_lead_to_neighbors(stored, position, direction)
-  (from, to) = if direction is :forward { (position + 1, goal) } else { (goal, position - 1) }
-  if not @is_quick_to_walk(from, to, direction.opposite(), max_steps) { return none }
-  id = @movement_at(position)
-  @neighbors_among(id, direction, from, to)
+pub fn Records.start_walk(edit self, id: Id, direction: Direction) -> Walk {
+  Walk { direction, next: @newest_link(id, direction), found: [] }
 }
 
-// Each position counts as a step, and so does each link in its list.
-fn Records.is_quick_to_walk(
-  edit self,
-  from: Position,
-  to: Position,
-  direction: Direction,
-  max_steps: Int,
-) -> Bool {
-  claim @has_only_read_since(old self)
-
-  var steps = to - from + 1
-  if steps > max_steps { return false }
-  for position in from..=to {
-    if @is_gap(position) { continue }
-    id = @movement_at(position)
-    var link = @newest_link(id, direction)
-    while link != no_link {
-      steps += 1
-      if steps > max_steps { return false }
-      link = @follow(link, direction).next
-    }
-  }
-
-  true
+// Steps over one link, which may have been removed.
+pub fn Records.advance(edit self, edit walk: Walk) {
+  step = @follow(walk.next, walk.direction)
+  if step.neighbor is some(neighbor) { walk.found.push(@position_of(neighbor)) }
+  walk.next = step.next
 }
 
-// Finds a movement's neighbors in a stretch by trying each position there. They come in the order
-// of its list, since that decides which of two equally short chains is shown.
-fn Records.neighbors_among(
-  edit self,
-  id: Id,
-  direction: Direction,
-  from: Position,
-  to: Position,
-) -> List<Position> {
-  spec stored = (old self).model()
+// Counts the links in a movement's list, including removed ones. Returns none as soon as there
+// prove to be more than `limit`.
+pub fn Records.list_size(edit self, id: Id, direction: Direction, limit: Int) -> Int? {
   claim @has_only_read_since(old self)
-  claim if succeeds and @reads_agree() and stored.is_sound() {
-    every other: Position {
-      result.has(other) == (from <= other <= to and stored.has_neighbor(Int(id), direction, other))
-    }
+
+  var link = @newest_link(id, direction), size = 0
+  while link != no_link {
+    if size >= limit { return none }
+    size += 1
+    link = @follow(link, direction).next
   }
 
-  var found = List<(LinkNumber, Position)>()
-  for position in from..to + 1 {
-    if @link_to(id, direction, position) is some(link) { found.push((link, position)) }
-  }
-
-  found.sorted_by(((link, _)) => -link).map(((_, position)) => position)
-}
-
-fn Records.link_to(edit self, id: Id, direction: Direction, position: Position) -> LinkNumber? {
-  spec stored = (old self).model()
-  claim @has_only_read_since(old self)
-  claim if succeeds and @reads_agree() and stored.is_sound() {
-    (result is not none) == stored.has_neighbor(Int(id), direction, position)
-  }
-
-  proof model.every_position_is_taken(stored)
-  if @is_gap(position) { return none }
-  other = @movement_at(position)
-  if direction is :forward { @find_link(id, other) } else { @find_link(other, id) }
+  size
 }
 
 fn Records.newest_link(edit self, id: Id, direction: Direction) -> LinkNumber {
