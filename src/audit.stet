@@ -48,7 +48,7 @@ fn check_links(edit records: Records) {
     for first in records.neighbors(position, :backward) { backward.add((first, position)) }
   }
 
-  if forward != backward or forward.size != records.link_count() {
+  if forward != backward or forward.size != records.stored_link_count() {
     fail Damaged { what: "a constraint is repeated, or is missing from a movement's list" }
   }
 

@@ -64,7 +64,7 @@ fn add_and_compare(edit store: Records, edit accepted: List<Constraint>, constra
   }
 
   after = scan(edit store)
-  expect after.sorted() == before.sorted() and store.link_count() == accepted.size
+  expect after.sorted() == before.sorted() and store.stored_link_count() == accepted.size
   (old_places, new_places) = (places(before), places(after))
   expect accepted.all(known => new_places[known.first] < new_places[known.second])
   for at, name in after {

@@ -265,7 +265,7 @@ fn Records.place(edit self, placements: [Placement]) {
 
 fn Records.last_link(self) -> LinkNumber { @areas.word_count(:links) / link_words }
 
-pub fn Records.link_count(self) -> Int { @last_link() - @areas.removed().links }
+pub fn Records.stored_link_count(self) -> Int { @last_link() - @areas.removed().links }
 
 pub fn Records.add_link(edit self, first: Id, second: Id) {
   require @last_link() < model.max_links
