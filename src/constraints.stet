@@ -1,7 +1,8 @@
-// Adds constraints to the stored records, and answers questions about them, by movements' names.
+// Adds and removes constraints, has movements trade positions, and answers questions about what
+// the constraints imply. Requests come by movements' names, which are looked up here.
 import ./graph { Link, Position, is_chain }
 import ./model
-import ./names { Id, Name }
+import ./names { Id }
 import ./ordering { Decision, has_no_chain }
 import ./pager
 import ./records { Records }
@@ -9,7 +10,9 @@ import ./renumber { Moves }
 import ./search { answers_agree_with }
 import ./shortcut { neighbors_up_to }
 
-pub data Constraint { first: Name, second: Name }
+// These aren't Names, since they may have been read from the store, where they're taken as they
+// are.
+pub data Constraint { first: Text, second: Text }
 
 Constraint is Shown {
   fn text(self) -> Text { "{@first} {names.arrow} {@second}" }
@@ -26,7 +29,7 @@ Chain is Shown {
 pub type Outcome = added(Moves) | already_there | refused(Chain)
 
 // A refusal has the stored constraint that the trade would break.
-pub type Preference = traded(Moves) | already_ahead | refused(Chain)
+pub type Preference = traded(Moves) | already_ahead | refused(Constraint)
 
 pub data SameMovement { name: Text }
 
@@ -240,9 +243,9 @@ pub fn links_naming(edit records: Records, position: Position) -> List<Link> {
   earlier.map(first => Link { first, second: position }) + links_from(edit records, position)
 }
 
-// Returns the names of the link's two movements.
-pub fn with_names(edit records: Records, link: Link) -> Chain {
-  chain_at(edit records, [link.first, link.second])
+pub fn with_names(edit records: Records, link: Link) -> Constraint {
+  first = records.name_at(link.first)
+  Constraint { first, second: records.name_at(link.second) }
 }
 
 fn look_up(edit records: Records, constraint: Constraint) -> Link {
@@ -257,11 +260,11 @@ spec fn was_looked_up(constraint: Constraint, link: Link) -> Bool {
   was_found(constraint.first, link.first) and was_found(constraint.second, link.second)
 }
 
-spec fn was_found(name: Name, position: Position) -> Bool {
+spec fn was_found(name: Text, position: Position) -> Bool {
   any Records.position_named(_, asked) returned found { asked == name and found == position }
 }
 
-spec fn was_named(name: Name, id: Id) -> Bool {
+spec fn was_named(name: Text, id: Id) -> Bool {
   any Records.movement_named(_, asked) returned found { asked == name and found == id }
 }
 

@@ -85,7 +85,7 @@ fn unlink_and_compare(
   expect scan(edit store) == before
 }
 
-fn remove_and_compare(edit store: Records, edit accepted: List<Constraint>, name: Name) {
+fn remove_and_compare(edit store: Records, edit accepted: List<Constraint>, name: Text) {
   before = scan(edit store)
   if store.find_position(name) is some(at) { store.remove_movement(at) }
   accepted.retain(known => known.first != name and known.second != name)
@@ -122,7 +122,7 @@ fn prefer_and_compare(edit store: Records, accepted: [Constraint], wanted: Const
   } else if from < to {
     expect prefer(edit store, wanted) is :already_ahead
   } else if broken is some(known) {
-    expect prefer(edit store, wanted) == :refused(Chain { movements: [known.first, known.second] })
+    expect prefer(edit store, wanted) == :refused(known)
   } else {
     expect prefer(edit store, wanted) is :traded(_)
   }
