@@ -9,11 +9,11 @@ const mark = 1 << 55
 
 // Saves the movements a and b, with the constraint a -> b.
 fn save_sample() {
-  var store = recovery.open_records("db", :create)
-  a = store.add_movement("a")
-  b = store.add_movement("b")
-  store.add_link(a, b)
-  store.commit()
+  var records = recovery.open_records("db", :create)
+  a = records.add_movement("a")
+  b = records.add_movement("b")
+  records.add_link(a, b)
+  records.commit()
 }
 
 // Writes wrong words under valid checksums, and returns what the check then finds.
@@ -23,8 +23,8 @@ fn finding(changes: [(Area, Size, Size)]) -> Text? {
   for (area, index, word) in changes { raw.set_word(area, index, word) }
   raw.commit()
 
-  var store = recovery.open_records("db", :read)
-  check(edit store) catch Damaged(damage) { return damage.what }
+  var records = recovery.open_records("db", :read)
+  check(edit records) catch Damaged(damage) { return damage.what }
   none
 }
 

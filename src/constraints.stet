@@ -86,13 +86,13 @@ fn insert(edit records: Records, link: Link) -> Outcome {
   match decide(edit records, link) {
     :refuse(chain) => :refused(chain_at(edit records, [link.first] + chain))
     :accept(moves) => {
-      store(edit records, first, second, moves)
+      renumber_and_link(edit records, first, second, moves)
       :added(moves)
     }
   }
 }
 
-fn store(edit records: Records, first: Id, second: Id, moves: Moves) {
+fn renumber_and_link(edit records: Records, first: Id, second: Id, moves: Moves) {
   spec before = (old records).model()
   spec is_ready = before.is_sound()
     and max(Int(first), Int(second)) < before.movement_count()

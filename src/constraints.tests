@@ -32,9 +32,9 @@ fn expect_shortest_chain(accepted: [Constraint], chain: [Text], from: Text, to: 
 // This stands for an empty position, since no name is empty.
 const gap: Text = ""
 
-fn scan(edit store: Records) -> List<Text> {
-  List.filled_by(store.last_position(), index => {
-    if store.is_gap(index + 1) { gap } else { store.name_at(index + 1) }
+fn scan(edit records: Records) -> List<Text> {
+  List.filled_by(records.last_position(), index => {
+    if records.is_gap(index + 1) { gap } else { records.name_at(index + 1) }
   })
 }
 
@@ -44,16 +44,16 @@ fn places(order: [Text]) -> Map<Text, Int> {
   found
 }
 
-fn add_and_compare(edit store: Records, edit accepted: List<Constraint>, constraint: Constraint) {
+fn add_and_compare(edit records: Records, edit accepted: List<Constraint>, constraint: Constraint) {
   (first, second) = (constraint.first, constraint.second)
-  match forcing_chain(edit store, constraint) {
+  match forcing_chain(edit records, constraint) {
     some(chain) => expect_shortest_chain(accepted, chain.movements, first, second)
     none => expect first == second or distance(accepted, first, second) is none
   }
 
-  before = scan(edit store)
-  foreseen = closed_loop(edit store, constraint)
-  outcome = add(edit store, constraint)
+  before = scan(edit records)
+  foreseen = closed_loop(edit records, constraint)
+  outcome = add(edit records, constraint)
   expect (outcome is :already_there) == accepted.has(constraint)
   expect (outcome is :refused(_)) == (distance(accepted, second, first) is not none)
   expect (outcome is :refused(_)) == (foreseen is not none)
@@ -63,51 +63,51 @@ fn add_and_compare(edit store: Records, edit accepted: List<Constraint>, constra
     expect_shortest_chain(accepted, chain.movements[1..], second, first)
   }
 
-  after = scan(edit store)
-  expect after.sorted() == before.sorted() and store.stored_link_count() == accepted.size
+  after = scan(edit records)
+  expect after.sorted() == before.sorted() and records.stored_link_count() == accepted.size
   (old_places, new_places) = (places(before), places(after))
   expect accepted.all(known => new_places[known.first] < new_places[known.second])
   for at, name in after {
     may_move = outcome is :added(_) and old_places[second] <= at <= old_places[first]
     expect may_move or before[at] == name
-    expect if name == gap { before[at] == gap } else { store.position_named(name) == at + 1 }
+    expect if name == gap { before[at] == gap } else { records.position_named(name) == at + 1 }
   }
 }
 
 fn unlink_and_compare(
-  edit store: Records,
+  edit records: Records,
   edit accepted: List<Constraint>,
   constraint: Constraint,
 ) {
-  before = scan(edit store)
-  expect remove(edit store, constraint) == accepted.has(constraint)
+  before = scan(edit records)
+  expect remove(edit records, constraint) == accepted.has(constraint)
   accepted.retain(known => known != constraint)
-  expect scan(edit store) == before
+  expect scan(edit records) == before
 }
 
-fn remove_and_compare(edit store: Records, edit accepted: List<Constraint>, name: Text) {
-  before = scan(edit store)
-  if store.find_position(name) is some(at) { store.remove_movement(at) }
+fn remove_and_compare(edit records: Records, edit accepted: List<Constraint>, name: Text) {
+  before = scan(edit records)
+  if records.find_position(name) is some(at) { records.remove_movement(at) }
   accepted.retain(known => known.first != name and known.second != name)
-  expect scan(edit store) == before.map(other => if other == name { gap } else { other })
-  expect store.find_position(name) is none
+  expect scan(edit records) == before.map(other => if other == name { gap } else { other })
+  expect records.find_position(name) is none
 }
 
 // What `forces` and `why` would say of every pair.
-fn all_answers(edit store: Records, movements: [Text]) -> List<(Chain?, Chain?)> {
+fn all_answers(edit records: Records, movements: [Text]) -> List<(Chain?, Chain?)> {
   var answers = List<(Chain?, Chain?)>()
   for first in movements {
     for second in movements {
       asked = Constraint { first, second }
-      answers.push((forcing_chain(edit store, asked), closed_loop(edit store, asked)))
+      answers.push((forcing_chain(edit records, asked), closed_loop(edit records, asked)))
     }
   }
 
   answers
 }
 
-fn prefer_and_compare(edit store: Records, accepted: [Constraint], wanted: Constraint) {
-  before = scan(edit store)
+fn prefer_and_compare(edit records: Records, accepted: [Constraint], wanted: Constraint) {
+  before = scan(edit records)
   old_places = places(before)
   (from, to) = (old_places[wanted.first], old_places[wanted.second])
   var traded = copy before
@@ -118,25 +118,25 @@ fn prefer_and_compare(edit store: Records, accepted: [Constraint], wanted: Const
     .min_by(known => (old_places[known.first], old_places[known.second]))
 
   if from == to {
-    expect prefer(edit store, wanted) fails SameMovement { .. }
+    expect prefer(edit records, wanted) fails SameMovement { .. }
   } else if from < to {
-    expect prefer(edit store, wanted) is :already_ahead
+    expect prefer(edit records, wanted) is :already_ahead
   } else if broken is some(known) {
-    expect prefer(edit store, wanted) == :refused(known)
+    expect prefer(edit records, wanted) == :refused(known)
   } else {
-    expect prefer(edit store, wanted) is :traded(_)
+    expect prefer(edit records, wanted) is :traded(_)
   }
 
-  expect scan(edit store) == if from > to and broken is none { traded } else { before }
+  expect scan(edit records) == if from > to and broken is none { traded } else { before }
 }
 
-fn expect_same_links(edit store: Records, accepted: [Constraint]) {
+fn expect_same_links(edit records: Records, accepted: [Constraint]) {
   var forward = List<(Text, Text)>(), backward = List<(Text, Text)>()
-  order = scan(edit store)
+  order = scan(edit records)
   for at, name in order {
     if name == gap { continue }
-    for second in store.neighbors(at + 1, :forward) { forward.push((name, order[second - 1])) }
-    for first in store.neighbors(at + 1, :backward) { backward.push((order[first - 1], name)) }
+    for second in records.neighbors(at + 1, :forward) { forward.push((name, order[second - 1])) }
+    for first in records.neighbors(at + 1, :backward) { backward.push((order[first - 1], name)) }
   }
 
   expected = accepted.map(known => ("{known.first}", "{known.second}")).sorted()
@@ -146,59 +146,63 @@ fn expect_same_links(edit store: Records, accepted: [Constraint]) {
 test "the store agrees with a plain list, as it grows and is reopened" (seed: u32) {
   var rng = random.new(seed), accepted = List<Constraint>()
   for _ in 0..4 {
-    var store = recovery.open_records("db", :create)
-    for _ in 0..4 { _ = store.add_movement("m{store.last_position()}") }
-    count = store.last_position()
+    var records = recovery.open_records("db", :create)
+    for _ in 0..4 { _ = records.add_movement("m{records.last_position()}") }
+    count = records.last_position()
     for _ in 0..count {
       constraint = Constraint { first: "m{rng.below(count)}", second: "m{rng.below(count)}" }
-      add_and_compare(edit store, edit accepted, constraint)
+      add_and_compare(edit records, edit accepted, constraint)
     }
 
-    store.commit()
+    records.commit()
   }
 }
 
-fn change_and_compare(edit store: Records, edit accepted: List<Constraint>, edit rng: random.Rng) {
+fn change_and_compare(
+  edit records: Records,
+  edit accepted: List<Constraint>,
+  edit rng: random.Rng,
+) {
   constraint = Constraint { first: "m{rng.below(8)}", second: "m{rng.below(8)}" }
   (first, second) = (constraint.first, constraint.second)
-  before = scan(edit store)
+  before = scan(edit records)
   match rng.below(10) {
-    0 => remove_and_compare(edit store, edit accepted, first)
-    1..=3 => unlink_and_compare(edit store, edit accepted, constraint)
+    0 => remove_and_compare(edit records, edit accepted, first)
+    1..=3 => unlink_and_compare(edit records, edit accepted, constraint)
     _ if before.has(first) and before.has(second) => {
-      add_and_compare(edit store, edit accepted, constraint)
+      add_and_compare(edit records, edit accepted, constraint)
 
       // Only today's constraints can draw a movement along.
-      for at, name in scan(edit store) {
+      for at, name in scan(edit records) {
         expect before[at] == name
           or distance(accepted, name, first) is not none
           or distance(accepted, second, name) is not none
       }
     }
     else => {
-      _ = store.add_movement(first)
-      expect scan(edit store) == if before.has(first) { before } else { before + ["{first}"] }
+      _ = records.add_movement(first)
+      expect scan(edit records) == if before.has(first) { before } else { before + ["{first}"] }
     }
   }
 
-  expect_same_links(edit store, accepted)
+  expect_same_links(edit records, accepted)
 }
 
 test "the store and its export agree with a plain list, as things come and go" (seed: u32) {
   set_time_limit(120s)
   var rng = random.new(seed), accepted = List<Constraint>()
   for _ in 0..4 {
-    var store = recovery.open_records("db", :create)
-    for _ in 0..25 { change_and_compare(edit store, edit accepted, edit rng) }
-    audit.check(edit store)
-    store.commit()
+    var records = recovery.open_records("db", :create)
+    for _ in 0..25 { change_and_compare(edit records, edit accepted, edit rng) }
+    audit.check(edit records)
+    records.commit()
   }
 
-  var store = recovery.open_records("db", :read)
+  var records = recovery.open_records("db", :read)
   var rebuilt = recovery.open_records("rebuilt", :create)
-  lines = batch.parse(commands.export(edit store).text)
+  lines = batch.parse(commands.export(edit records).text)
   expect commands.load(edit rebuilt, lines, is_strict: true).verdict is :done
-  expect scan(edit rebuilt) == scan(edit store).filter(name => name != gap)
+  expect scan(edit rebuilt) == scan(edit records).filter(name => name != gap)
   expect_same_links(edit rebuilt, accepted)
 }
 
@@ -206,19 +210,19 @@ test "preferences agree with a plain list, and change no constraint or answer" (
   set_time_limit(120s)
   var rng = random.new(seed), accepted = List<Constraint>()
   for _ in 0..3 {
-    var store = recovery.open_records("db", :create)
-    for _ in 0..25 { change_and_compare(edit store, edit accepted, edit rng) }
-    movements = scan(edit store).filter(name => name != gap)
-    answers = all_answers(edit store, movements)
+    var records = recovery.open_records("db", :create)
+    for _ in 0..25 { change_and_compare(edit records, edit accepted, edit rng) }
+    movements = scan(edit records).filter(name => name != gap)
+    answers = all_answers(edit records, movements)
     for first in movements {
       second = movements[rng.below(movements.size)]
-      prefer_and_compare(edit store, accepted, Constraint { first, second })
+      prefer_and_compare(edit records, accepted, Constraint { first, second })
     }
 
-    expect all_answers(edit store, movements) == answers
-    expect_same_links(edit store, accepted)
-    audit.check(edit store)
-    store.commit()
+    expect all_answers(edit records, movements) == answers
+    expect_same_links(edit records, accepted)
+    audit.check(edit records)
+    records.commit()
   }
 }
 
@@ -228,10 +232,10 @@ test "the store agrees with a plain list when its records and lists cross pages"
   var rng = random.new(1), accepted = List<Constraint>()
   junctions = ["m0", "m50", "m100"]
   for _ in 0..4 {
-    var store = recovery.open_records("db", :create)
-    expect_same_links(edit store, accepted)
-    for _ in 0..150 { _ = store.add_movement("m{store.last_position()}") }
-    count = store.last_position()
+    var records = recovery.open_records("db", :create)
+    expect_same_links(edit records, accepted)
+    for _ in 0..150 { _ = records.add_movement("m{records.last_position()}") }
+    count = records.last_position()
     for _ in 0..150 {
       // The junctions gain links all along, so their lists run through every page of links.
       (one, other) = ("m{rng.below(count)}", "m{rng.below(count)}")
@@ -242,14 +246,14 @@ test "the store agrees with a plain list when its records and lists cross pages"
         else => Constraint { first: one, second: other }
       }
 
-      add_and_compare(edit store, edit accepted, constraint)
+      add_and_compare(edit records, edit accepted, constraint)
     }
 
-    store.commit()
+    records.commit()
   }
 
-  var store = recovery.open_records("db", :read)
+  var records = recovery.open_records("db", :read)
   expect accepted.size > 3 * 127
-  expect_same_links(edit store, accepted)
-  for known in accepted { expect add(edit store, known) is :already_there }
+  expect_same_links(edit records, accepted)
+  for known in accepted { expect add(edit records, known) is :already_there }
 }

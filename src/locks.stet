@@ -11,29 +11,29 @@ pub type Access = read | write | create
 pub type Turn {
   pub readonly folder: io.Folder,  // This is held open, since its name may come to mean another.
   pub readonly file: io.File,      // `pages`
-  path: Path,                      // the name that the folder was opened by
+  store: Path,                     // the name that the folder was opened by
   when_locked: io.Stat,
 }
 
-pub fn take_turn(path: Path, access: Access) -> Turn {
-  if access is :create { create_if_missing(path) }
+pub fn take_turn(store: Path, access: Access) -> Turn {
+  if access is :create { create_if_missing(store) }
   is_reader = access is :read
-  folder = if is_reader { io.Folder.open_to_read(path) } else { io.Folder.open_to_edit(path) }
+  folder = if is_reader { io.Folder.open_to_read(store) } else { io.Folder.open_to_edit(store) }
   file = if is_reader { folder.open("pages") } else { folder.open_to_write("pages", create: false) }
   wait_for_lock(folder, file, shared: is_reader)
   when_locked = file.stat()
-  turn = Turn { folder, file, path, when_locked }
+  turn = Turn { folder, file, store, when_locked }
   if not is_reader { turn.fail_if_swapped() }
   turn
 }
 
 // The file has a manifest from the moment that it exists, so an empty file is always damage.
-fn create_if_missing(folder: Path) {
+fn create_if_missing(store: Path) {
   claim never uses files except [files.read, io.make_folders, io.save_new]
 
-  io.make_folders(folder)
+  io.make_folders(store)
   no_pages = manifest.encode(Manifest { generation: 0, checksums: [] })
-  io.save_new("{folder}/pages", no_pages) catch io.Error { reason: :exists, .. } {}
+  io.save_new("{store}/pages", no_pages) catch io.Error { reason: :exists, .. } {}
 }
 
 // Locks aren't granted in order, so a stream of commands could keep the file's from a waiter for
@@ -46,7 +46,7 @@ fn wait_for_lock(folder: io.Folder, file: io.File, shared: Bool) {
 // Fails if the store's name has come to mean another folder, or `pages` another file, as after
 // `mv`.
 pub fn Turn.fail_if_swapped(self) {
-  if not (leads_to(@path, @folder.stat()) and leads_to("{@path}/pages", @file.stat())) {
+  if not (leads_to(@store, @folder.stat()) and leads_to("{@store}/pages", @file.stat())) {
     fail @file.error(:changed)
   }
 }

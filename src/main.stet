@@ -14,7 +14,7 @@ import ./damage { Damaged }
 import ./locks { Access }
 import ./names { Name }
 import ./pager
-import ./records { UnknownMovement }
+import ./records { Records, UnknownMovement }
 import ./recovery
 
 // A commit is the only way that anything is written. The rest create an empty store and lock it.
@@ -31,11 +31,11 @@ claim never uses files except [
 // The last of these writes page 0. A record is only written by the others, which are proved to keep
 // the store sound.
 claim never uses pager.Pager.change_page except [
-  records.Records.add_movement,
+  Records.add_movement,
   constraints.insert,
   constraints.put_ahead,
-  records.Records.remove_link,
-  records.Records.remove_movement,
+  Records.remove_link,
+  Records.remove_movement,
   areas.Areas.commit,
 ]
 
@@ -100,7 +100,7 @@ fn access_for(command: Command) -> Access {
   }
 }
 
-fn run(folder: Path, command: Command) -> Reply {
+fn run(store: Path, command: Command) -> Reply {
   claim if succeeds
       and command is :init
         | :add(_)
@@ -127,40 +127,40 @@ fn run(folder: Path, command: Command) -> Reply {
 
   // A movement or a constraint that was only half stored, moved or removed is never committed.
   claim before pager.Pager.commit(_) {
-    not records.Records.add_movement failed _
+    not Records.add_movement failed _
       and not constraints.insert failed _
       and not constraints.put_ahead failed _
-      and not records.Records.remove_link failed _
-      and not records.Records.remove_movement failed _
+      and not Records.remove_link failed _
+      and not Records.remove_movement failed _
   }
 
   // The input is read before the store is locked, so that slow typing holds nobody up.
   lines = if command is :load(_) { batch.parse(io.read_stdin()) } else { List<Line>() }
 
   access = access_for(command)
-  var store = recovery.open_records(folder, access)
+  var records = recovery.open_records(store, access)
   reply = match command {
     :init => Reply {}
-    :add(added) => commands.add(edit store, added)
-    :link(first, second) => commands.link(edit store, Constraint { first, second })
-    :prefer(first, second) => commands.prefer(edit store, Constraint { first, second })
-    :unlink(first, second) => commands.unlink(edit store, Constraint { first, second })
-    :remove(removed) => commands.remove(edit store, removed)
-    :load(loading) => commands.load(edit store, lines, loading.strict)
-    :scan(stretch) => commands.scan(edit store, stretch.from, stretch.to)
-    :position(name) => commands.position(edit store, name)
-    :forces(first, second) => commands.forces(edit store, Constraint { first, second })
-    :why(first, second) => commands.why(edit store, Constraint { first, second })
-    :links(name) => commands.links(edit store, name)
-    :export => commands.export(edit store)
-    :check => commands.check(edit store)
+    :add(added) => commands.add(edit records, added)
+    :link(first, second) => commands.link(edit records, Constraint { first, second })
+    :prefer(first, second) => commands.prefer(edit records, Constraint { first, second })
+    :unlink(first, second) => commands.unlink(edit records, Constraint { first, second })
+    :remove(removed) => commands.remove(edit records, removed)
+    :load(loading) => commands.load(edit records, lines, loading.strict)
+    :scan(stretch) => commands.scan(edit records, stretch.from, stretch.to)
+    :position(name) => commands.position(edit records, name)
+    :forces(first, second) => commands.forces(edit records, Constraint { first, second })
+    :why(first, second) => commands.why(edit records, Constraint { first, second })
+    :links(name) => commands.links(edit records, name)
+    :export => commands.export(edit records)
+    :check => commands.check(edit records)
   }
 
   if reply.verdict is :abandoned {
-    store.abandon()
+    records.abandon()
   } else if access is not :read {
     is_safe_to_repeat = batch.is_safe_to_repeat(lines)
-    store.commit() catch cause { fail CommitFailed { cause: "{cause}", is_safe_to_repeat } }
+    records.commit() catch cause { fail CommitFailed { cause: "{cause}", is_safe_to_repeat } }
   }
 
   reply
