@@ -11,16 +11,16 @@ import ./batch { BadLine, Line }
 import ./commands { Reply, Verdict }
 import ./constraints { Constraint, SameMovement }
 import ./damage { Damaged }
-import ./locks { Access }
+import ./locks { Access, Turn }
 import ./names { Name }
-import ./pager
+import ./pager { Pager }
 import ./records { Records, UnknownMovement }
 import ./recovery
 
 // A commit is the only way that anything is written. The rest create an empty store and lock it.
 claim never uses files except [
   files.read,
-  pager.Pager.commit,
+  Pager.commit,
   locks.create_if_missing,
   io.Folder.open_to_edit,
   io.Folder.open_to_write,
@@ -30,7 +30,7 @@ claim never uses files except [
 
 // The last of these writes page 0. A record is only written by the others, which are proved to keep
 // the store sound.
-claim never uses pager.Pager.change_page except [
+claim never uses Pager.change_page except [
   Records.add_movement,
   constraints.insert,
   constraints.put_ahead,
@@ -100,33 +100,29 @@ fn access_for(command: Command) -> Access {
   }
 }
 
+// This is kept apart from `access_for`, so that a slip there can't change what `run` claims.
+spec fn is_writer(command: Command) -> Bool {
+  command is :init | :add(_) | :link(_, _) | :prefer(_, _) | :unlink(_, _) | :remove(_) | :load(_)
+}
+
 fn run(store: Path, command: Command) -> Reply {
-  claim if succeeds
-      and command is :init
-        | :add(_)
-        | :link(_, _)
-        | :prefer(_, _)
-        | :unlink(_, _)
-        | :remove(_)
-        | :load(_) {
+  claim if succeeds and is_writer(command) {
     if command is :load(loading) and loading.strict and result.verdict is not :done {
-      pager.Pager.commit never called
+      Pager.commit never called
     } else {
-      pager.Pager.commit returned _
+      Pager.commit returned _
     }
   }
 
-  claim before pager.Pager.commit(_) {
-    command is :init | :add(_) | :link(_, _) | :prefer(_, _) | :unlink(_, _) | :remove(_) | :load(_)
-  }
+  claim before Pager.commit(_) { is_writer(command) }
 
   // The harm that must never happen: a writer answers from pages that are no longer the store's.
-  claim if succeeds and access_for(command) is not :read {
-    after records.open(_, _) returned _ { locks.Turn.fail_if_swapped_or_overwritten returned _ }
+  claim if succeeds and is_writer(command) {
+    after records.open(_, _) returned _ { Turn.fail_if_swapped_or_overwritten returned _ }
   }
 
   // A movement or a constraint that was only half stored, moved or removed is never committed.
-  claim before pager.Pager.commit(_) {
+  claim before Pager.commit(_) {
     not Records.add_movement failed _
       and not constraints.insert failed _
       and not constraints.put_ahead failed _
@@ -139,7 +135,13 @@ fn run(store: Path, command: Command) -> Reply {
 
   access = access_for(command)
   var records = recovery.open_records(store, access)
-  reply = match command {
+  reply = dispatch(edit records, command, lines)
+  if access is not :read { commit_or_abandon(records, reply.verdict, lines) }
+  reply
+}
+
+fn dispatch(edit records: Records, command: Command, lines: [Line]) -> Reply {
+  match command {
     :init => Reply {}
     :add(added) => commands.add(edit records, added)
     :link(first, second) => commands.link(edit records, Constraint { first, second })
@@ -155,15 +157,13 @@ fn run(store: Path, command: Command) -> Reply {
     :export => commands.export(edit records)
     :check => commands.check(edit records)
   }
+}
 
-  if reply.verdict is :abandoned {
-    records.abandon()
-  } else if access is not :read {
-    is_safe_to_repeat = batch.is_safe_to_repeat(lines)
-    records.commit() catch cause { fail CommitFailed { cause: "{cause}", is_safe_to_repeat } }
+fn commit_or_abandon(take records: Records, verdict: Verdict, lines: [Line]) {
+  if verdict is :abandoned { return records.abandon() }
+  records.commit() catch cause {
+    fail CommitFailed { cause: "{cause}", is_safe_to_repeat: batch.is_safe_to_repeat(lines) }
   }
-
-  reply
 }
 
 // When the reply is lost, this is all that the planner has to go on.
