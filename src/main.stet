@@ -6,7 +6,6 @@ import cli
 import io
 import system
 import ./areas { NotAStore }
-import ./audit
 import ./batch { BadLine, Line }
 import ./commands { Reply, Verdict }
 import ./constraints { Constraint, SameMovement }
@@ -105,6 +104,14 @@ spec fn is_writer(command: Command) -> Bool {
   command is :init | :add(_) | :link(_, _) | :prefer(_, _) | :unlink(_, _) | :remove(_) | :load(_)
 }
 
+spec fn no_change_failed() -> Bool {
+  not Records.add_movement failed _
+    and not constraints.insert failed _
+    and not constraints.put_ahead failed _
+    and not Records.remove_link failed _
+    and not Records.remove_movement failed _
+}
+
 fn run(store: Path, command: Command) -> Reply {
   claim if succeeds and is_writer(command) {
     if command is :load(loading) and loading.strict and result.verdict is not :done {
@@ -118,17 +125,11 @@ fn run(store: Path, command: Command) -> Reply {
 
   // The harm that must never happen: a writer answers from pages that are no longer the store's.
   claim if succeeds and is_writer(command) {
-    after records.open(_, _) returned _ { Turn.fail_if_swapped_or_overwritten returned _ }
+    after recovery.open_records(_, _) returned _ { Turn.fail_if_swapped_or_overwritten returned _ }
   }
 
   // A movement or a constraint that was only half stored, moved or removed is never committed.
-  claim before Pager.commit(_) {
-    not Records.add_movement failed _
-      and not constraints.insert failed _
-      and not constraints.put_ahead failed _
-      and not Records.remove_link failed _
-      and not Records.remove_movement failed _
-  }
+  claim before Pager.commit(_) { no_change_failed() }
 
   // The input is read before the store is locked, so that slow typing holds nobody up.
   lines = if command is :load(_) { batch.parse(io.read_stdin()) } else { List<Line>() }
@@ -141,6 +142,8 @@ fn run(store: Path, command: Command) -> Reply {
 }
 
 fn dispatch(edit records: Records, command: Command, lines: [Line]) -> Reply {
+  claim if succeeds { no_change_failed() }
+
   match command {
     :init => Reply {}
     :add(added) => commands.add(edit records, added)
