@@ -10,8 +10,7 @@ import ./renumber { Moves }
 import ./search { answers_agree_with }
 import ./shortcut { neighbors_up_to }
 
-// These aren't Names, since they may have been read from the store, where they're taken as they
-// are.
+// If these were Names, each one that's read from the store would be validated again.
 pub data Constraint { first: Text, second: Text }
 
 Constraint is Shown {

@@ -43,8 +43,7 @@ fn wait_for_lock(folder: io.Folder, file: io.File, shared: Bool) {
   file.lock(shared: shared)
 }
 
-// Fails if the store's name has come to mean another folder, or `pages` another file, as after
-// `mv`.
+// Fails if another folder or another `pages` has taken this one's place, as by `mv`.
 pub fn Turn.fail_if_swapped(self) {
   if not (leads_to(@store, @folder.stat()) and leads_to("{@store}/pages", @file.stat())) {
     fail @file.error(:changed)

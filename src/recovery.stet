@@ -21,15 +21,10 @@ import ./records { Records }
 pub data Opened { pages: Pager, needs_audit: Bool }
 
 pub fn open_records(store: Path, access: Access) -> Records {
-  Opened { pages, needs_audit } = open_pages(
-    store, access,
-  ) catch io.Error { reason: :missing, .. } {
-    fail NotAStore {}
-  }
-
-  var opened = records.open(pages, access)
-  if needs_audit { audit.check(edit opened) }
-  opened
+  opened = open_pages(store, access) catch io.Error { reason: :missing, .. } { fail NotAStore {} }
+  var found = records.open(take opened.pages, access)
+  if opened.needs_audit { audit.check(edit found) }
+  found
 }
 
 pub fn open_pages(store: Path, access: Access) -> Opened {

@@ -2,7 +2,7 @@
 // signature, and the Layout follows. There are three formats:
 //
 //   1  has the same pages as format 2, but no manifest. The first command that writes upgrades it
-//   2  is used until something has been removed, so that the build that it came with can open it
+//   2  is used until something has been removed, since builds without `remove` refuse format 3
 //   3  may have records that are marked as removed, and their Counts follow the Layout
 //
 // Add a format if a record's fields change.
