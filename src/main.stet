@@ -143,6 +143,10 @@ fn run(store: Path, command: Command) -> Reply {
 
 fn dispatch(edit records: Records, command: Command, lines: [Line]) -> Reply {
   claim if succeeds { no_change_failed() }
+  claim if succeeds {
+    (result.verdict is :abandoned)
+      == (command is :load(loading) and loading.strict and result.verdict is not :done)
+  }
 
   match command {
     :init => Reply {}
