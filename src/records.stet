@@ -453,8 +453,8 @@ pub fn Records.start_walk(edit self, id: Id, direction: Direction) -> Walk {
   Walk { direction, next: @newest_link(id, direction), found: [] }
 }
 
-// Steps over one link, which may have been removed.
-pub fn Records.advance(edit self, edit walk: Walk) {
+// Steps over one link, which may have been removed. A call for each would slow a search.
+pub inline fn Records.advance(edit self, edit walk: Walk) {
   step = @follow(walk.next, walk.direction)
   if step.neighbor is some(neighbor) { walk.found.push(@position_of(neighbor)) }
   walk.next = step.next
