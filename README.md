@@ -1,7 +1,10 @@
 # Stored Order of Events
-`order` keeps train movements on disk, in an order that respects every "this comes before that" constraint. When a new constraint points backward, it searches only between the two positions, and the affected movements trade places. A constraint that would close a loop is refused, and the loop is shown. Constraints and movements can be taken back, which moves nothing else. Two movements can also trade places by hand, if that breaks no constraint.
+`order` is a command for railway timetable planners. They enter train movements, and constraints which say that one movement has to come before another. It keeps the movements on disk, in an order that respects every constraint, and several planners can use it at once.
 
-Build it with `stet build -o tmp/order`, and put that on your PATH. A store is a folder, here `plan`.
+When a new constraint points backward, it reorders only the affected movements between the two. A constraint that would close a loop is refused, and the loop is shown.
+
+## Using it
+Build it with `stet build -o tmp/order`, and put it on your PATH with `export PATH="$PWD/tmp:$PATH"`. A store is a folder. This example makes one called `plan` in the current folder.
 
     $ order plan init
     $ order plan add freight local express
@@ -50,24 +53,48 @@ Build it with `stet build -o tmp/order`, and put that on your PATH. A store is a
 | `export` | Lists every movement and constraint, as input for `load` |
 | `check` | Verifies every page, position and constraint |
 
-It exits with 0 for done or yes, 1 for refused or no, 2 for a mistake in the request, and 3 for damage or a failing disk. Removing what isn't there counts as done. There's nothing to repair after a kill, and any command is safe to repeat, except a `load` that mixes removals with additions (see NOTES.md).
+It exits with 0 for done or yes, 1 for refused or no, 2 for a mistake in the request, and 3 for damage or a failing disk. Adding what's already there, or removing what isn't, counts as done. There's nothing to repair after a kill, and any command is safe to repeat, except a `load` that mixes removals with additions. Look at the store before you repeat one of those. NOTES.md has the finer rules.
 
-## How it's stored
-The file `pages` has checksummed pages of 4 KB, which are read as they're needed. It ends with a manifest, which lists every page's checksum. A change is first saved in the file `journal`, and then written in place. From the bottom up, the layers in src/ are journal, manifest and pager, areas, names and records, constraints, and commands. The algorithm is in ordering, search and renumber, which use no files. The model and src/proofs/ are only for proofs.
+### Input for `load`
+Lines end in LF or CRLF. Blank lines are skipped, and so are comments, which begin with `#`. A comment needs its own line, since a `#` after a name is part of that name. Input that's cut short is loaded as it stands, even if it ends in the middle of a name.
 
-A removed record is marked where it lies. So removing a movement with a few constraints is as quick as a `link`, even if it's linked to a busy junction. The space isn't reused, and searches still step over removed links: a `load` that links and unlinks one pair 20,000 times takes 5 s. Loading an `export` into a new store gives a compact copy, with no gaps. Earlier builds refuse a store once something has been removed from it.
+A plain `load` goes on past a refused link, and gives the positions that single commands would. If a line is malformed, or links a movement that's unknown at that line, nothing is saved.
 
-Page 0 counts `prefer`'s trades, so that a journal from before one is known to be older. That needs no new format: earlier builds still open the store and keep the count, but don't look at it.
+### Backups
+Back up a store with `order plan export > backup.txt`, or copy the whole folder while nothing writes to it. A copy that's made during a write may be damaged, and one that's made of hard links changes with the store. To restore, load the export into a new store, or replace the whole folder with the copy.
 
-A `link` that moves little takes a few milliseconds, even among a million movements, and so does a `prefer`, however far apart its two are. There, about half of that goes on the manifest, which has 8 bytes for each page, and is read and written whole. Loading 15,000 constraints on 5,000 shuffled movements takes 0.3 s. A load's time mostly follows how much has to move, so nine times as many of both take 44 s, while a million that are already in order take 1.3 s. A command holds the pages that it touches in memory, and needs about four times their size to commit them.
+A file named `journal` that's left after a crash is part of the store, so never delete it. The next command that saves clears it away. It gets the permissions of any new file, so keep a store private by its folder's permissions.
 
-A search that comes to a busy junction tries the positions in its stretch, if that's much quicker than following all of the junction's links. So 100,000 arrivals that each move past a junction with 100,000 departures load in half a second. These loads can still be slow, though little or nothing moves:
+## Speed
+A `link` that moves little takes a few milliseconds, even among a million movements. So does a `prefer`, however far apart its two are, or removing a movement that has a few constraints. A command holds the pages that it touches in memory, and needs about four times their size to commit them. While a journal is left over, every command takes about 30 ms among a million movements.
+
+A load's time mostly follows how much has to move. Loading 15,000 constraints on 5,000 shuffled movements takes 0.3 s, and nine times as many of both take 44 s, while a million that are already in order take 1.3 s. Moving 100,000 arrivals past a junction with 100,000 departures takes half a second. These loads can be slow, though little or nothing moves:
 - **Links whose two movements are both busy.** Looking for a repeat, or for a link to remove, walks the shorter of their lists. Linking each of 2,000 arrivals to each of 2,000 departures takes three minutes, and so does loading that store's export.
 - **Searches that come to a busy junction in a stretch that's long, or has many links of its own.** Each can cost as much as all of the junction's links. Moving 10,000 arrivals past two linked junctions, with 10,000 departures each, takes 2 s, and twice as many of both take 12 s.
 - **Refusals.** Each searches its stretch until it finds the loop. Refusing a link back to a junction from each of its 10,000 departures takes 2.5 s.
-- **Many removed links** in the lists that are walked, as above.
+- **Many removed links.** Searches still step over them, so linking and unlinking one pair 20,000 times takes 5 s. Loading an `export` into a new store gives a compact copy, without them or any empty positions.
 
-Until a writer clears a leftover journal away, every command compares it with each page's checksum. That takes 30 ms among a million movements.
+## How it's stored
+The file `pages` has checksummed pages of 4 KB, which are read as they're needed. Page 0 is a header, and the others hold the order, the names, and a record for each movement and constraint. The file ends with a manifest, which lists every page's checksum. A change is first saved in the file `journal`, and then written in place. A removed record is marked where it lies, and its space isn't reused.
+
+There are three formats, all of which can be opened. Format 1 has no manifest, format 2 is that of a new store, and format 3 may have removed records.
+
+## Finding your way in the code
+From the top down, these are the parts of src/:
+
+| Modules | What they do |
+|-|-|
+| main, batch, commands | Read a request, run it as one transaction, and word the reply |
+| recovery, audit | Open a store, decide whether a leftover journal belongs in it, and check its records |
+| constraints | Adds, removes and explains constraints, and has movements trade positions |
+| ordering, search, renumber, graph | Decide what a new constraint moves, without using any file |
+| shortcut | Spares a search from following all of a busy junction's links |
+| records, names, areas | Keep linked records and names in arrays that grow across pages |
+| pager, commit, locks | Cache the pages, commit the changed ones, and have commands take turns |
+| format/, damage | Say what the files hold, and how their checksums are made |
+| model, proofs/ | Say what a sound store is, only for the proofs |
+
+A module's tests are beside it. Those in src/scenes/ run whole commands on a simulated machine, and the scripts in test/ run the built program. To check everything, run `stet prove --thorough` and `stet test --thorough --scripts`.
 
 ## What's proved
 A store is *sound* if every movement has its own position, and the order respects every stored constraint. Also, no constraint is stored twice or names a removed movement, and each movement's record lists exactly its own constraints (src/model.stet). A constraint that was removed doesn't count as stored.
@@ -97,20 +124,19 @@ These are proved of how a change is committed:
 Those proofs are about which calls are made to the disk, and in what order. That a store survives a crash is only tested.
 
 ## What's only tested
-- That records read back as they were written, across pages and from one command to the next. This is what joins the two groups of proofs.
-- That arguments and `load`'s lines are read correctly, that each leads to the right operation and no other, and that the exit code is right.
-- That names lead to the right movements, that a new movement is added and goes last, and that the replies name the right movements and a shortest chain. The store is compared with a plain list of constraints after each change, on up to 600 movements, and the built program with another model, on 10,000.
-- The order of listings, the counts in replies, that `scan` and `export` cover every remaining movement, that a removed name is unknown until it's added again, and that loading an export gives the same store. Removals are compared with the plain list on 8 names, and in the built program on 100,000 movements.
-- That `prefer` rejects a name that's unknown or given twice, lists the right moves, shows the first constraint that's in the way, and leaves the very chains that `forces` and `why` show as they were. It's compared with the plain list on 8 names, and run in the built program on 100,000 movements.
-- That a journal from before a trade is reported as older. That the previous build opens a store after a trade, and keeps the count, was tried by hand.
-- That the first removal puts a store in format 3. That the previous build then refuses it was tried by hand.
-- That a change is all there or not at all after a kill, a power cut or a disk failure, and that a confirmed one is kept. These are simulated at each file operation, also for a writer that's finishing a leftover journal as it makes its own change. The built program is killed as it commits, too.
-- That commands which run at the same time act as if they took turns, and that a stream of questions doesn't keep a change out.
-- That a folder which is put in a store's place isn't harmed by a command that's still running. That a writer whose `pages` or folder is replaced as it waits, or whose folder is replaced as it commits, exits with 3 and gives no answer.
-- That a backup's `pages` and a later journal that doesn't fit them are left as they were, also if the backup was copied in mid-commit or either is in format 1.
-- That following the advice after a failed commit gives the store of a single run, and that the message about lost output says what was saved. Both are tried on drawn commands.
-- That loads around a busy junction are quick and give the right positions, in twelve shapes, and that the quicker search finds the junction's neighbors in the same order.
-- That a leftover journal is found, that the manifest reads back, that a file which is cut short or emptied is reported as damage, and that a store from before the manifest is read and upgraded.
+**Requests and replies.** Tests check that arguments and `load`'s lines lead to the right operations on the right movements, and that a mistaken request is rejected. They check that a new movement goes last, and that a removed name is unknown until it's added again. They also cover all that a planner sees: the exit codes, names, counts and moves, that listings are whole and in order, that a chain is a shortest one, and that a refused `prefer` shows the first constraint in its way. A trade leaves the chains that are shown as they were, and loading an export gives the same store.
+
+**Records on the disk.** That records read back as they were written, across pages and from one command to the next, is what joins the two groups of proofs. The store is compared with a plain list of constraints after each change, on up to 600 movements for links, and on 8 for removals and trades. The built program is compared with another model on 10,000 movements, and runs removals and trades on 100,000.
+
+**Crashes and failures.** A kill, a power cut and a disk failure are simulated at each file operation, also on top of a leftover journal, and the built program is killed as it commits. A change has to be all there or not at all, and a confirmed one has to be kept. On generated commands, following the advice after a failed commit has to give the store of a single run, and the message about lost output has to say what was saved.
+
+**Several planners.** Tests check that commands which run at the same time act as if they took turns, and that a stream of questions doesn't keep a change out.
+
+**Damage and restores.** Tests check that a file which is altered, cut short or out of date is reported, and that a backup's `pages` and a later journal that doesn't fit them are both left as they were. A folder that's put in a store's place mustn't be harmed by a command that's still running. A writer has to exit with 3 and give no answer if its `pages` or folder is replaced as it waits, or its folder as it commits.
+
+**Formats.** Tests check that a store in format 1 is read and upgraded, and that the first removal puts a store in format 3. Older builds were only tried by hand: the last one without `remove` refuses format 3, and the last one without `prefer` opens a store after a trade, and keeps its count of trades.
+
+**Busy junctions.** Loads around one are timed and their positions checked, in twelve shapes. Another test checks that the shortcut finds a junction's neighbors in the usual order.
 
 ## What's checked as it runs
-Whenever a page, the manifest or the journal is read from the disk, its checksum is checked. A page also has to be the copy that the manifest lists, and a journal mustn't be older than the manifest or the first page, so an older copy of either is reported as damage. So is a backup's `pages` beside a later journal that doesn't fit it, though for a journal in format 1 that's only noticed if the records then disagree. If the manifest is put back too, along with every page that a command reads, that's a restored backup, and the command answers from it. An older journal can pass for one too, if a crash has spoiled both the manifest and the first page.
+Whenever a page, the manifest or the journal is read from the disk, its checksum is checked. A page also has to be the copy that the manifest lists. A leftover journal mustn't be older than the manifest or the header, and has to fit the pages that it lacks, though for a journal in format 1 a misfit is only noticed if the records then disagree. Anything that fails these checks is reported as damage. NOTES.md says when older files pass for a restored backup instead.
