@@ -17,28 +17,21 @@
 14. No reply tells a planner that a change is in the store when it isn't.
 
 ## Other rules
-- Positions run from 1. A removed movement's position stays empty for good, and a new movement goes one past the highest ever given, even if its name was used before.
+- Positions run from 1. A new movement goes one past the highest ever given, even if its name was used before.
 - `scan`'s bounds are positions. It includes both, and lists nothing for a stretch that has no movements.
 - A name is UTF-8 of any length, and is compared exactly. It can't be empty, have a space at either end, or contain `->` or a control character. On the command line, one that begins with a dash goes after `--`.
 - A constraint can only name movements that have been added, so a typing mistake doesn't create one.
-- Adding a store, a movement or a constraint that's already there succeeds, and changes nothing. A constraint that others already imply is still stored.
+- A constraint that others already imply is still stored.
 - A movement doesn't force itself, and linking it to itself is refused as a loop.
 - `why` exits as `link` would: with 1 if it shows a loop.
-- `prefer` is refused exactly when the trade would put a stored constraint the wrong way round, even if FIRST could get ahead by moving others too. It then changes nothing, shows the first such constraint in listing order, and exits with 1.
-- A preference isn't remembered, so a later `link` may undo it. `forces` and `why` answer as they did before it, with the same chains.
-- Naming one movement twice in `prefer` is a mistake in the request, and exits with 2.
-- `load` skips blank lines and those that begin with `#`. If a line is malformed, or a `link` names a movement that's unknown at that line, nothing is saved. An `unlink` or `remove` of something that isn't there is no mistake, and no refusal.
-- Plain `load` goes on past a refusal, and gives the positions that single links would, even where that's slow.
+- `prefer` is refused if the trade would break a constraint, even if FIRST could get ahead by moving others too. It shows the first such constraint in listing order. Naming one movement twice is a mistake in the request.
 - A `load --strict` that has a refusal writes nothing at all, so it doesn't clear a leftover journal or upgrade the store either.
-- Refusals have no history. `why` answers from today's constraints.
 - A command that fails or is killed while it commits may still have made its change, and a failed one says to run it again. A `load` that mixes removals with additions says to look first, since its lines would apply in order to the store as it then is. That goes by the kinds of its lines, and not by what they changed.
 - If a reply can't be written, the command exits with 3, and says whether it was done, was refused with nothing saved, or was a plain `load` that saved all but its refused links. A question counts as done, whatever its answer.
 - A command that writes waits for those that are running, with no time limit, and new commands wait behind it. Only the next in line keeps its place, and those behind it are served in no set order.
 - Questions run side by side, and never write, even after a crash. So one may show a change that was never confirmed, and that a power cut then undoes.
-- Privacy comes from the folder's permissions. The journal gets those of any new file.
-- A `journal` that's left after a crash is part of the store, so copy the whole folder and never delete it. The next command that writes clears it away.
 - A leftover journal is only finished if every page that it lacks is the copy that it was saved for. So if a backup's `pages` is put beside a later journal, commands exit with 3 and leave both files alone, unless that journal has every page that differs, and then the later state stands. A damaged page that it lacks stops writers in the same way, though questions may still be answered from the other pages. A journal in format 1 doesn't list those pages, so beside one, every command first checks the store as `check` does.
-- A store that's put back whole is a restored backup, and not damage under rule 7. That covers an older manifest together with the pages that it lists, and an older journal if a crash has spoiled both the manifest and the first page.
+- A store that's put back whole is a restored backup, and not damage under rule 7. That covers an older manifest together with every page that a command reads, and an older journal if a crash has spoiled both the manifest and page 0.
 - A restore takes no lock, so a command stays with the files that it opened, and never touches a folder that's put in their place. A question answers from those files. A writer exits with 3, prints no answer and saves nothing in the new store if the folder or `pages` is replaced while it waits or works, even if it had nothing to change or was refused. Copying over `pages` in place stops a writer only once it has its turn: one that's still waiting goes on from the restored contents. It isn't safe to replace or overwrite just `pages` during the commit itself.
 - STORE may be a symbolic link, but `pages` and `journal` may not.
 - A store in format 1, which has no manifest, is read as it is, and the first command that writes upgrades it, even `init`. The build that made it can't open it after that. A page that went stale before the upgrade is only found by `check`, and only if the records disagree.

@@ -38,7 +38,7 @@ Build it with `stet build -o tmp/order`, and put it on your PATH with `export PA
 
 | `order STORE …` | What it does |
 |-|-|
-| `init` | Creates an empty store |
+| `init` | Creates an empty store, unless there's one already |
 | `add NAME...` | Adds movements at the end of the order |
 | `link FIRST SECOND` | Requires FIRST to come before SECOND, and lists what moved |
 | `prefer FIRST SECOND` | Has the two trade positions, unless FIRST is already ahead. It's refused if that would break a constraint. It isn't remembered, so a later `link` may undo it |
@@ -48,7 +48,7 @@ Build it with `stet build -o tmp/order`, and put it on your PATH with `export PA
 | `scan [--from N] [--to N]` | Lists the order, or a stretch of it |
 | `position NAME` | Shows where a movement is |
 | `forces FIRST SECOND` | Says whether FIRST has to come before SECOND, and by what chain |
-| `why FIRST SECOND` | Shows the loop for which that link is refused, or says that it's allowed |
+| `why FIRST SECOND` | Shows the loop for which today's constraints refuse that link, or says that it's allowed |
 | `links NAME` | Lists the constraints that name a movement, by FIRST's position and then SECOND's |
 | `export` | Lists every movement and constraint, as input for `load` |
 | `check` | Verifies every page, position and constraint |
