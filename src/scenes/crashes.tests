@@ -38,17 +38,20 @@ test "whatever fails, a trade is all there or not there at all" with scenarios {
   with_store(() => check_all_or_nothing("db prefer d b", reads: ["db scan", "db check"]))
 }
 
+// A command here makes fewer file operations than this.
+pub const max_steps = 60
+
 // Has the disk fail the command a step later each time, until it gets far enough. Returns how that
 // run ended.
 fn fail_until(is_far_enough: fn() -> Bool, arguments: Str, input: Str = "") -> CommandResult {
-  var steps = 0
-  loop {
+  for steps in 0..max_steps {
     main_host().edit_disk((edit disk) => disk.failing_changes = [steps])
     result = run_command(arguments, input)
     expect result.exit_code == 3 and result.stdout == ""
     if is_far_enough() { return result }
-    steps += 1
   }
+
+  panic("the command gets that far before its last step")
 }
 
 // Leaves the command's journal saved, and half of a page written.

@@ -5,7 +5,7 @@ import server/scenarios {
 }
 import ../main { pages_file, printed, set_up, store_files, with_store }
 import ../pager
-import ./crashes { stop_in_first_write }
+import ./crashes { max_steps, stop_in_first_write }
 import ./damage { expect_left_alone }
 import ./requests { Request }
 
@@ -96,9 +96,6 @@ test "any writer whose store is replaced as it waits exits with 3, and answers a
     expect store_files() == restored and read_file_bytes("old/journal") is none
   })
 }
-
-// A command here makes fewer file operations than this.
-const max_steps = 60
 
 test "a store that's restored at any step of a command is sound, and keeps its own changes"
     with scenarios {
